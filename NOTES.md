@@ -1,0 +1,19 @@
+# Notes
+
+## Open questions about the spec
+- **Does a jump or a chronological step count as visiting a branch?** Taken as yes, so after any
+  move, undoing and then redoing leads back to where the move ended.
+- **May the oldest state be pruned?** Taken as yes, or a long session could never free its past. A
+  later state then becomes the root.
+
+## Rules that must always hold
+1. I never lose a state, or find it changed, unless I prune it.
+2. An id means one state for good, and is never given to another, even after pruning.
+3. Redo straight after undo puts me back where I was. Otherwise it follows the branch that I last
+   visited.
+4. Stepping forward from the oldest state shows me every surviving state once, in the order that I
+   made them.
+5. Pruning never takes my current state or a bookmarked one. If it would, it's refused and nothing
+   changes.
+6. Pruning removes what I asked for and nothing else, and I get that memory back.
+7. A route goes up to the nearest common ancestor and down again, one parent or child at a time.

@@ -1,0 +1,2 @@
+# undotree
+An undo history for states of any type that keeps every branch.
