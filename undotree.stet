@@ -4,9 +4,18 @@
 pub module
 
 import sorted { SortedMap }
+import ./tree/routes
 import ./tree/shape { Shape }
 
 pub type Id = shape.Id
+pub type Route = routes.Route
+
+// The tree has no state with this id, because it was pruned or never made.
+pub data UnknownId { id: Id }
+
+pub UnknownId is Shown {
+  fn text(self) -> Text { "there is no state {@id}" }
+}
 
 // A tree of whole states, one of which is the current one. It's never empty.
 pub type UndoTree<T: Owned> { states: SortedMap<Id, T>, shape: Shape, pub readonly current: Id }
@@ -19,10 +28,10 @@ pub fn UndoTree.new(take initial: T) -> UndoTree<T> {
   claim identical(result.get(result.current), some(old initial))
   claim every id: Id { result.has(id) == (id == result.current) }
 
-  outline = Shape.new()
+  links = Shape.new()
   var states = SortedMap<Id, T>.new()
-  _ = states.put(outline.root, initial)
-  UndoTree { states, current: outline.root, shape: outline }
+  _ = states.put(links.root, initial)
+  UndoTree { states, current: links.root, shape: links }
 }
 
 // Returns the current state.
@@ -106,6 +115,47 @@ pub fn UndoTree.redo(edit self) -> ignorable Bool {
 
   @current = @shape.redo(@current) else return false
   true
+}
+
+// Returns the way from `start` up to its nearest common ancestor with `end`, and down to `end`.
+pub fn UndoTree.route(self, start: Id, end: Id) -> Route fails UnknownId {
+  claim succeeds == (@has(start) and @has(end))
+  claim if succeeds {
+    routes.is_climb(@shape, start, result.up, result.ancestor)
+      and routes.is_climb(@shape, end, result.down.reversed(), result.ancestor)
+      and routes.is_nearest_ancestor(@shape, result.ancestor, start, end)
+  }
+
+  @check_known(start)
+  @check_known(end)
+  routes.between(@shape, start, end)
+}
+
+// Moves to any state, as if by undoing and redoing along the route to it.
+pub fn UndoTree.go_to(edit self, id: Id) fails UnknownId {
+  claim succeeds == (old self).has(id)
+  claim if succeeds { @current == id } else { identical(self, old self) }
+  claim @has_same_history(old self)
+
+  @check_known(id)
+  @move_to(id)
+}
+
+fn UndoTree.move_to(edit self, id: Id) {
+  require @has(id)
+  claim @current == id and @has_same_history(old self)
+
+  for branch in routes.between(@shape, @current, id).up {
+    invariant @shape.has_same_links(old @shape)
+
+    @shape.leave(branch)
+  }
+
+  @current = id
+}
+
+fn UndoTree.check_known(self, id: Id) fails UnknownId {
+  if not @has(id) { fail UnknownId { id } }
 }
 
 // The claims above are written in terms of these definitions, which are never compiled.

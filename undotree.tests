@@ -34,3 +34,52 @@ test "a state needn't be copyable or comparable" {
   tree.undo()
   expect tree.state().slot == 1
 }
+
+// Makes this tree, in which each state is its own id's number, and leaves 6 as the current state.
+//   0 ─ 1 ┬ 2 ┬ 3
+//         │   └ 5
+//         └ 4 ─ 6
+fn sample() -> UndoTree<Int> {
+  var tree = UndoTree<Int>.new(0)
+  for at, parent in [0, 1, 2, 1, 2, 4] {
+    tree.go_to(id(parent))
+    tree.record(at + 1)
+  }
+
+  tree
+}
+
+fn id(number: Int) -> Id { Id { number } }
+
+fn ids(numbers: [Int]) -> List<Id> { numbers.map(id) }
+
+fn route(up: [Int], ancestor: Int, down: [Int]) -> Route {
+  Route { up: ids(up), ancestor: id(ancestor), down: ids(down) }
+}
+
+test "a route goes up to the nearest common ancestor and down again" {
+  tree = sample()
+  expect tree.route(id(3), id(6)) == route([3, 2], 1, [4, 6])
+  expect tree.route(id(5), id(3)) == route([5], 2, [3])
+  expect tree.route(id(0), id(5)) == route([], 0, [1, 2, 5])
+  expect tree.route(id(6), id(1)) == route([6, 4], 1, [])
+  expect tree.route(id(4), id(4)) == route([], 4, [])
+}
+
+test "an unknown id is refused" {
+  var tree = sample()
+  unknown = id(each(7, -1, Int.max_value(), Int.min_value()))
+  expect tree.route(id(0), unknown) fails UnknownId { id: unknown }
+  expect tree.route(unknown, id(0)) fails UnknownId { id: unknown }
+  expect tree.go_to(unknown) fails UnknownId { id: unknown }
+  expect tree.get(unknown) is none and tree.parent(unknown) is none
+  expect tree.children(unknown).is_empty() and tree.state() == 6
+}
+
+test "redo follows the branch that was visited last, and not the newest" {
+  var tree = sample()
+  tree.go_to(id(3))
+  tree.go_to(id(0))
+  while tree.redo() {}
+  expect tree.state() == 3
+}

@@ -23,7 +23,7 @@ pub type Shape {
   pub readonly next_number: Int,
 }
   claim @nodes.has(@root)
-  claim every id, _ in @nodes { id.number < @next_number }
+  claim every id, _ in @nodes { @root <= id and 0 <= id.number < @next_number }
   // Only the root has no parent. A parent is older than its child, so there are no cycles.
   claim every id, node in @nodes { (node.parent is none) == (id == @root) }
   claim every id, node in @nodes {
@@ -78,6 +78,14 @@ pub fn Shape.leave(edit self, branch: Id) {
 
   parent = @parent(branch) else panic("the root is never left")
   @nodes[parent].redo = branch
+}
+
+// Whether `id` is in the branch that begins at `top`, and so is `top` or descends from it.
+pub spec fn Shape.is_within(self, id: Id, top: Id) -> Bool {
+  decreases max(id.number, 0)
+  claim if result { top <= id }
+
+  id == top or (@parent(id) is some(parent) and @is_within(parent, top))
 }
 
 // Whether two shapes have the same ids and parents, and differ at most in where redo leads.
