@@ -54,7 +54,13 @@ pub fn UndoTree.has(self, id: Id) -> Bool {
 pub fn UndoTree.size(self) -> Size { @states.size }
 
 // Returns the oldest state, from which all the others descend.
-pub fn UndoTree.root(self) -> Id { @shape.root }
+pub fn UndoTree.root(self) -> Id {
+  claim @has(result) and every id: Id {
+    if @has(id) { result <= id }
+  }
+
+  @shape.root
+}
 
 // Returns the state that this one was made from, or none for the root or an unknown id.
 pub fn UndoTree.parent(self, id: Id) -> Id? { @shape.parent(id) }
@@ -117,6 +123,55 @@ pub fn UndoTree.redo(edit self) -> ignorable Bool {
   true
 }
 
+// Returns every state's id, oldest first.
+pub fn UndoTree.ids(self) -> List<Id> {
+  claim every id: Id { result.has(id) == @has(id) }
+  claim is_ascending(result)
+
+  @states.keys()
+}
+
+// Returns the most recently made state that survives.
+pub fn UndoTree.newest(self) -> Id {
+  claim @has(result) and every id: Id {
+    if @has(id) { id <= result }
+  }
+
+  @states.last()?.key else panic("a tree is never empty")
+}
+
+// Moves to the newest state that's older than the current one, on whichever branch it is. At the
+// oldest state, it returns false and changes nothing.
+pub fn UndoTree.earlier(edit self) -> ignorable Bool {
+  claim if result { @current < old @current } else { identical(self, old self) }
+  claim every id: Id {
+    if @has(id) and id < old @current { result and id <= @current }
+  }
+
+  claim @has_same_history(old self)
+
+  var older = @states.iter().less_than(@current).descending()
+  id = older.next()?.key else return false
+  @move_to(id)
+  true
+}
+
+// Moves to the oldest state that's newer than the current one, on whichever branch it is. At the
+// newest state, it returns false and changes nothing.
+pub fn UndoTree.later(edit self) -> ignorable Bool {
+  claim if result { @current > old @current } else { identical(self, old self) }
+  claim every id: Id {
+    if @has(id) and id > old @current { result and id >= @current }
+  }
+
+  claim @has_same_history(old self)
+
+  var newer = @states.iter().greater_than(@current)
+  id = newer.next()?.key else return false
+  @move_to(id)
+  true
+}
+
 // Returns the way from `start` up to its nearest common ancestor with `end`, and down to `end`.
 pub fn UndoTree.route(self, start: Id, end: Id) -> Route fails UnknownId {
   claim succeeds == (@has(start) and @has(end))
@@ -171,4 +226,11 @@ pub spec fn UndoTree.has_same_state(self, other: UndoTree<T>, id: Id) -> Bool {
 // Whether two trees have the same states and links, as they do before and after a move.
 pub spec fn UndoTree.has_same_history(self, other: UndoTree<T>) -> Bool {
   identical(@states, other.states) and @shape.has_same_links(other.shape)
+}
+
+// Whether these ids are in the order that they were made, with none repeated.
+pub spec fn is_ascending(ids: [Id]) -> Bool {
+  every j in 0..ids.size {
+    every i in 0..j { ids[i] < ids[j] }
+  }
 }

@@ -83,3 +83,21 @@ test "redo follows the branch that was visited last, and not the newest" {
   while tree.redo() {}
   expect tree.state() == 3
 }
+
+test "earlier and later cross branches in the order that states were made" {
+  var tree = sample(), seen: List<Int> = [tree.state()]
+  expect not tree.later()
+  while tree.earlier() { seen.push(tree.state()) }
+  while tree.later() { seen.push(tree.state()) }
+  expect seen == [6, 5, 4, 3, 2, 1, 0, 1, 2, 3, 4, 5, 6]
+  expect tree.ids() == ids([0, 1, 2, 3, 4, 5, 6]) and tree.newest() == id(6)
+}
+
+test "a chronological step counts as a visit to its branch" {
+  var tree = sample()
+  tree.earlier()
+  tree.undo()
+  tree.undo()
+  tree.redo()
+  expect tree.state() == 2
+}
