@@ -10,6 +10,8 @@ import ./tree/shape { Shape }
 pub type Id = shape.Id
 pub type Route = routes.Route
 
+pub data Bookmark { name: Text, id: Id }
+
 // The tree has no state with this id, because it was pruned or never made.
 pub data UnknownId { id: Id }
 
@@ -17,11 +19,24 @@ pub UnknownId is Shown {
   fn text(self) -> Text { "there is no state {@id}" }
 }
 
+pub data UnknownBookmark { name: Text }
+
+pub UnknownBookmark is Shown {
+  fn text(self) -> Text { "there is no bookmark named \"{@name}\"" }
+}
+
 // A tree of whole states, one of which is the current one. It's never empty.
-pub type UndoTree<T: Owned> { states: SortedMap<Id, T>, shape: Shape, pub readonly current: Id }
+pub type UndoTree<T: Owned> {
+  states: SortedMap<Id, T>,
+  shape: Shape,
+  marks: Map<Text, Id> = Map(),
+  pub readonly current: Id,
+}
   claim @states.is_valid()
   claim every id: Id { @states.has(id) == @shape.has(id) }
+  // The current state and the bookmarked ones always exist.
   claim @shape.has(@current)
+  claim every _, id in @marks { @shape.has(id) }
 
 // Starts a history whose only state is `initial`.
 pub fn UndoTree.new(take initial: T) -> UndoTree<T> {
@@ -84,6 +99,7 @@ pub fn UndoTree.record(edit self, take state: T) -> ignorable Id {
   }
 
   claim every id: Id { id == result or @has_same_state(old self, id) }
+  claim identical(@marks, old @marks)
 
   id = @shape.add(@current)
   _ = @states.put(id, state)
@@ -196,6 +212,56 @@ pub fn UndoTree.go_to(edit self, id: Id) fails UnknownId {
   @move_to(id)
 }
 
+// Gives the current state a name, which protects it from pruning. If the name was in use, it moves
+// here, and this returns the state that it was on.
+pub fn UndoTree.set_bookmark(edit self, name: Str) -> ignorable Id? {
+  claim result == (old self).bookmark(name) and @bookmark(name) == @current
+  claim @differs_only_in_bookmark(old self, name)
+
+  @marks.put(name, @current)
+}
+
+// Does the same for any state, without moving to it.
+pub fn UndoTree.set_bookmark_at(edit self, name: Str, id: Id) -> ignorable Id? fails UnknownId {
+  claim succeeds == (old self).has(id)
+  claim if succeeds {
+    result == (old self).bookmark(name) and @bookmark(name) == id
+  }
+
+  claim if succeeds { @differs_only_in_bookmark(old self, name) } else { identical(self, old self) }
+
+  @check_known(id)
+  @marks.put(name, id)
+}
+
+// Removes a name but not its state. Returns that state's id, or none if the name wasn't in use.
+pub fn UndoTree.remove_bookmark(edit self, name: Str) -> ignorable Id? {
+  claim result == (old self).bookmark(name) and @bookmark(name) is none
+  claim @differs_only_in_bookmark(old self, name)
+
+  @marks.swap_remove(name)
+}
+
+// Returns the id that has this name.
+pub fn UndoTree.bookmark(self, name: Str) -> Id? { @marks.get(name) }
+
+// Returns every bookmark, sorted by the bytes of its name.
+pub fn UndoTree.bookmarks(self) -> List<Bookmark> {
+  var all = @marks.map((name, id) => Bookmark { name, id })
+  all.sort_by(mark => mark.name[..])
+  all
+}
+
+// Moves to a bookmarked state, as `go_to` does.
+pub fn UndoTree.go_to_bookmark(edit self, name: Str) fails UnknownBookmark {
+  claim succeeds == ((old self).bookmark(name) is not none)
+  claim if succeeds { @bookmark(name) == @current } else { identical(self, old self) }
+  claim @has_same_history(old self)
+
+  id = @bookmark(name) else fail UnknownBookmark { name }
+  @move_to(id)
+}
+
 fn UndoTree.move_to(edit self, id: Id) {
   require @has(id)
   claim @current == id and @has_same_history(old self)
@@ -223,9 +289,18 @@ pub spec fn UndoTree.has_same_state(self, other: UndoTree<T>, id: Id) -> Bool {
   identical(@get(id), other.get(id)) and @parent(id) == other.parent(id)
 }
 
-// Whether two trees have the same states and links, as they do before and after a move.
+// Whether two trees have the same states, links and bookmarks, as before and after a move.
 pub spec fn UndoTree.has_same_history(self, other: UndoTree<T>) -> Bool {
-  identical(@states, other.states) and @shape.has_same_links(other.shape)
+  identical(@states, other.states)
+    and @shape.has_same_links(other.shape)
+    and identical(@marks, other.marks)
+}
+
+pub spec fn UndoTree.differs_only_in_bookmark(self, other: UndoTree<T>, name: Str) -> Bool {
+  identical(@states, other.states)
+    and identical(@shape, other.shape)
+    and @current == other.current
+    and every each: Text { each == name or @bookmark(each) == other.bookmark(each) }
 }
 
 // Whether these ids are in the order that they were made, with none repeated.

@@ -101,3 +101,32 @@ test "a chronological step counts as a visit to its branch" {
   tree.redo()
   expect tree.state() == 2
 }
+
+test "a bookmark leads back to its state, and can be moved and removed" {
+  var tree = sample()
+  expect tree.set_bookmark("draft") is none
+  expect tree.set_bookmark_at("best", id(3)) is none
+  tree.go_to_bookmark("best")
+  expect tree.state() == 3
+  expect tree.set_bookmark("draft") == id(6)
+  expect tree.bookmarks().map(mark => "{mark.name} {mark.id}") == ["best #3", "draft #3"]
+
+  expect tree.remove_bookmark("best") == id(3)
+  expect tree.remove_bookmark("best") is none
+  expect tree.go_to_bookmark("best") fails UnknownBookmark { name: "best" }
+  expect tree.size() == 7
+}
+
+test "a bookmark stays where it was if it can't be moved" {
+  var tree = sample()
+  tree.set_bookmark("draft")
+  expect tree.set_bookmark_at("draft", id(9)) fails UnknownId { id: id(9) }
+  expect tree.bookmark("draft") == id(6)
+}
+
+test "any text is a name, and names are compared exactly" {
+  var tree = sample()
+  names: List<Text> = ["", " ", "A", "a", "é"]
+  for at, name in names { tree.set_bookmark_at(name, id(at)) }
+  expect tree.bookmarks().map(mark => mark.name) == names
+}
