@@ -1,0 +1,174 @@
+// Compares the package with a slow model that's written from SPEC.md, and shares no code with it.
+import random
+import undotree { Id, UndoTree }
+
+type Name = red | green | blue
+
+// A step's number picks one of the ids that have been given out, or the next one, which is unknown.
+type Step =
+  | record
+  | undo
+  | redo
+  | earlier
+  | later
+  | go_to(u8)
+  | set_bookmark(Name)
+  | set_bookmark_at(Name, u8)
+  | remove_bookmark(Name)
+  | go_to_bookmark(Name)
+
+// States are numbered in the order they were made.
+type Model {
+  parents: List<Int?> = [none],
+  kept: List<Int> = [0],
+  visits: List<Int> = [0],  // Every state that has been the current one, in turn.
+  bookmarks: Map<Name, Int> = Map(),
+}
+
+fn Model.current(self) -> Int { @visits[@visits.size - 1] }
+
+fn Model.pick(self, choice: u8) -> Int { Int(choice) % (@parents.size + 1) }
+
+// Returns a state and all that it ever descended from, nearest first.
+fn Model.line(self, state: Int) -> List<Int> {
+  var line: List<Int> = [state]
+  while @parents[line[line.size - 1]] is some(parent) { line.push(parent) }
+  line
+}
+
+fn Model.parent(self, state: Int) -> Int? {
+  @kept.first_where(other => @kept.has(state) and @parents[state] == other)
+}
+
+fn Model.children(self, state: Int) -> List<Int> {
+  @kept.filter(other => @kept.has(state) and @parents[other] == state)
+}
+
+fn Model.last_visited_child(self, state: Int) -> Int? {
+  children = @children(state)
+  if children.is_empty() { return none }
+  for _, visit in reverse @visits {
+    if @line(visit).first_where(above => children.has(above)) is some(child) { return child }
+  }
+
+  panic("a state is visited when it's made")
+}
+
+// Moves to a state, and returns false if there's no such state.
+fn Model.visit(edit self, state: Int?) -> Bool {
+  found = state else return false
+  if @kept.has(found) { @visits.push(found) }
+  @kept.has(found)
+}
+
+fn id(number: Int) -> Id { Id { number } }
+
+fn numbers(ids: [Id]) -> List<Int> { ids.map(each => each.number) }
+
+fn content(state: Int) -> Text { "state {state}" }
+
+fn take_step(edit tree: UndoTree<Text>, edit model: Model, step: Step) {
+  here = model.current()
+  match step {
+    :record => {
+      state = model.parents.size
+      expect tree.record(content(state)) == id(state)
+      model.parents.push(here)
+      model.kept.push(state)
+      model.visits.push(state)
+    }
+    :undo => expect tree.undo() == model.visit(model.parent(here))
+    :redo => expect tree.redo() == model.visit(model.last_visited_child(here))
+    :earlier => expect tree.earlier() == model.visit(model.kept.filter(n => n < here).max())
+    :later => expect tree.later() == model.visit(model.kept.filter(n => n > here).min())
+    :go_to(choice) => {
+      state = model.pick(choice)
+      if model.visit(state) {
+        tree.go_to(id(state))
+      } else {
+        expect tree.go_to(id(state)) fails undotree.UnknownId { id: id(state) }
+      }
+    }
+    :set_bookmark(name) => {
+      expect tree.set_bookmark(name.name)?.number == model.bookmarks.put(name, here)
+    }
+    :set_bookmark_at(name, choice) => {
+      state = model.pick(choice)
+      if model.kept.has(state) {
+        expect tree.set_bookmark_at(name.name, id(state))?.number
+          == model.bookmarks.put(name, state)
+      } else {
+        expect tree.set_bookmark_at(name.name, id(state)) fails undotree.UnknownId { .. }
+      }
+    }
+    :remove_bookmark(name) => {
+      expect tree.remove_bookmark(name.name)?.number == model.bookmarks.swap_remove(name)
+    }
+    :go_to_bookmark(name) => if model.visit(model.bookmarks.get(name)) {
+      tree.go_to_bookmark(name.name)
+    } else {
+      expect tree.go_to_bookmark(name.name) fails undotree.UnknownBookmark { .. }
+    }
+  }
+}
+
+fn compare(tree: UndoTree<Text>, model: Model) {
+  here = model.current()
+  expect tree.current == id(here) and tree.state() == content(here)
+  expect numbers(tree.ids()) == model.kept and tree.size() == model.kept.size
+  expect tree.root().number == model.kept.min() and tree.newest().number == model.kept.max()
+  expect tree.can_undo() == (model.parent(here) is not none)
+  expect tree.can_redo() == not model.children(here).is_empty()
+  expect tree.bookmarks().map(mark => (mark.name, mark.id.number))
+    == model.bookmarks.map((name, state) => ("{name.name}", state)).sorted()
+
+  for state in 0..=model.parents.size {
+    expect tree.has(id(state)) == model.kept.has(state)
+    expect tree.get(id(state)) == if model.kept.has(state) { some(content(state)) } else { none }
+    expect tree.parent(id(state))?.number == model.parent(state)
+    expect numbers(tree.children(id(state))) == model.children(state)
+  }
+
+  for state in model.kept {
+    route = tree.route(id(here), id(state))
+    from_here = model.line(here)
+    from_there = model.line(state)
+    expect numbers(route.up) == from_here.filter(n => not from_there.has(n))
+    expect route.ancestor.number == from_here.first_where(n => from_there.has(n))
+    expect numbers(route.down) == from_there.filter(n => not from_here.has(n)).reversed()
+  }
+}
+
+fn run(steps: [Step]) {
+  var tree = UndoTree<Text>.new(content(0)), model = Model {}
+  for step in steps {
+    take_step(edit tree, edit model, step)
+    compare(tree, model)
+  }
+}
+
+test "it agrees with the model" (steps: List<Step>) { run(steps) }
+
+// Generated lists are short and seldom record, so these steps are weighted to grow a bushy tree.
+fn random_step(edit rng: random.Rng) -> Step {
+  choice = u8(rng.below(256))
+  name = Name.all[rng.below(3)]
+  match rng.below(100) {
+    0..=27 => :record
+    28..=45 => :undo
+    46..=60 => :redo
+    61..=65 => :earlier
+    66..=70 => :later
+    71..=82 => :go_to(choice)
+    83..=84 => :set_bookmark(name)
+    85..=86 => :set_bookmark_at(name, choice)
+    87..=89 => :remove_bookmark(name)
+    else => :go_to_bookmark(name)
+  }
+}
+
+test "it agrees with the model over long sessions" {
+  set_time_limit(120s)
+  var rng = random.new(each(0..30))
+  run(List.filled_by(200, _ => random_step(edit rng)))
+}
