@@ -21,3 +21,4 @@
 ## Other rules that a user would notice
 - Recording always adds a state, even one that's equal to the current state.
 - Any text is a bookmark's name, including the empty text, and names are compared byte for byte.
+- When the branch that redo would take is pruned, redo takes the last visited of those that are left.

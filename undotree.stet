@@ -5,12 +5,16 @@ pub module
 
 import sorted { SortedMap }
 import ./tree/routes
+import ./tree/selections
 import ./tree/shape { Shape }
 
 pub type Id = shape.Id
 pub type Route = routes.Route
 
 pub data Bookmark { name: Text, id: Id }
+
+// A state that pruning removed. If it's a handle, this is the time to release it.
+pub data Pruned<T> { id: Id, state: T }
 
 // The tree has no state with this id, because it was pruned or never made.
 pub data UnknownId { id: Id }
@@ -23,6 +27,19 @@ pub data UnknownBookmark { name: Text }
 
 pub UnknownBookmark is Shown {
   fn text(self) -> Text { "there is no bookmark named \"{@name}\"" }
+}
+
+// Pruning was refused, because it would have removed the current state or a bookmarked one. The
+// current state is reported first, and otherwise the first such bookmark by name.
+pub type Protected = current | bookmark(Text)
+
+pub Protected is Shown {
+  fn text(self) -> Text {
+    match self {
+      :current => "pruning would remove the current state"
+      :bookmark(name) => "pruning would remove the state bookmarked as \"{name}\""
+    }
+  }
 }
 
 // A tree of whole states, one of which is the current one. It's never empty.
@@ -262,6 +279,84 @@ pub fn UndoTree.go_to_bookmark(edit self, name: Str) fails UnknownBookmark {
   @move_to(id)
 }
 
+// Removes a state and all that descends from it, and returns those states, oldest first.
+pub fn UndoTree.prune(edit self, top: Id) -> ignorable List<Pruned<T>> fails UnknownId | Protected {
+  claim succeeds
+    == ((old self).has(top) and every id: Id {
+      if (old self).is_protected(id) { not (old self).is_within(id, top) }
+    })
+
+  claim if succeeds { @is_pruned_from(old self, result) } else { identical(self, old self) }
+  claim if succeeds {
+    every id: Id {
+      @has(id) == ((old self).has(id) and not (old self).is_within(id, top))
+    }
+  }
+
+  @check_known(top)
+  doomed = selections.branch(@shape, top)
+  @check_unprotected(doomed)
+  proof @shape.is_within_root(@current)
+  @remove(doomed, @shape.root)
+}
+
+fn UndoTree.check_unprotected(self, doomed: Set<Id>) fails Protected {
+  claim succeeds == every id: Id {
+    if @is_protected(id) { not doomed.has(id) }
+  }
+
+  if doomed.has(@current) { fail Protected.current }
+  names = @marks.filter((_, id) => doomed.has(id)).keys()
+  if names.min() is some(name) { fail Protected.bookmark(name) }
+}
+
+// This is the only place where states leave the tree.
+fn UndoTree.remove(edit self, doomed: Set<Id>, root: Id) -> List<Pruned<T>> {
+  proved require @shape.is_tree_without(doomed, root)
+  proved require every id: Id {
+    if @is_protected(id) { not doomed.has(id) }
+  }
+
+  claim @is_pruned_from(old self, result) and @root() == root
+  claim every id: Id { @has(id) == ((old self).has(id) and not doomed.has(id)) }
+
+  @shape.remove(doomed, root)
+  take_states(edit @states, doomed.keys().sorted())
+}
+
+fn take_states<T: Owned>(edit states: SortedMap<Id, T>, ids: [Id]) -> List<Pruned<T>> {
+  proved require states.is_valid()
+  claim states.is_valid() and result.size == ids.size
+  claim every at, each in result {
+    each.id == ids[at] and identical((old states).get(each.id), some(each.state))
+  }
+
+  claim every id: Id {
+    if ids.has(id) { not states.has(id) } else { identical(states.get(id), (old states).get(id)) }
+  }
+
+  var pruned = List<Pruned<T>>()
+  for done, id in ids {
+    invariant states.is_valid() and pruned.size == done
+    invariant every at, each in pruned {
+      each.id == ids[at] and identical((old states).get(each.id), some(each.state))
+    }
+
+    invariant every other: Id {
+      if ids[..done].has(other) {
+        not states.has(other)
+      } else {
+        identical(states.get(other), (old states).get(other))
+      }
+    }
+
+    state = states.remove(id) else panic("every id in the shape has a state")
+    pruned.push(Pruned { id, state })
+  }
+
+  pruned
+}
+
 fn UndoTree.move_to(edit self, id: Id) {
   require @has(id)
   claim @current == id and @has_same_history(old self)
@@ -283,6 +378,31 @@ fn UndoTree.check_known(self, id: Id) fails UnknownId {
 
 // Whether this id's number is used up, even if its state has since been pruned.
 pub spec fn UndoTree.has_issued(self, id: Id) -> Bool { id.number < @shape.next_number }
+
+// Whether `id` is `top` or descends from it.
+pub spec fn UndoTree.is_within(self, id: Id, top: Id) -> Bool { @shape.is_within(id, top) }
+
+// Whether a state is the current one or has a bookmark.
+pub spec fn UndoTree.is_protected(self, id: Id) -> Bool {
+  id == @current or any _, marked in @marks { marked == id }
+}
+
+// Whether this tree is `before` without exactly the states in `pruned`, and is otherwise the same.
+pub spec fn UndoTree.is_pruned_from(self, before: UndoTree<T>, pruned: [Pruned<T>]) -> Bool {
+  @current == before.current
+    and identical(@marks, before.marks)
+    and @shape.next_number == before.shape.next_number
+    and (every id: Id {
+      if @has(id) { identical(@get(id), before.get(id)) }
+    })
+    and (every id: Id {
+      if @has(id) and id != @root() { @parent(id) == before.parent(id) }
+    })
+    and (every each in pruned { identical(before.get(each.id), some(each.state)) })
+    and every id: Id {
+      pruned.any(each => each.id == id) == (before.has(id) and not @has(id))
+    }
+}
 
 // Whether an id has the same state and parent in both trees, or is missing from both.
 pub spec fn UndoTree.has_same_state(self, other: UndoTree<T>, id: Id) -> Bool {

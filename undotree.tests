@@ -130,3 +130,55 @@ test "any text is a name, and names are compared exactly" {
   for at, name in names { tree.set_bookmark_at(name, id(at)) }
   expect tree.bookmarks().map(mark => mark.name) == names
 }
+
+fn states(pruned: [Pruned<Int>]) -> List<Int> { pruned.map(each => each.state) }
+
+test "pruning removes a whole branch, and hands its states back" {
+  var tree = sample()
+  expect states(tree.prune(id(2))) == [2, 3, 5]
+  expect tree.ids() == ids([0, 1, 4, 6]) and tree.children(id(1)) == ids([4])
+  expect tree.prune(id(3)) fails UnknownId { id: id(3) }
+  tree.earlier()
+  tree.earlier()
+  expect tree.state() == 1
+}
+
+test "pruning the current state or a bookmarked one is refused, and changes nothing" {
+  var tree = sample()
+  tree.set_bookmark_at("z", id(3))
+  tree.set_bookmark_at("keep", id(5))
+  before = copy tree
+  expect tree.prune(id(each(0, 1, 4, 6))) fails Protected.current
+  expect tree.prune(id(each(2, 5))) fails Protected.bookmark("keep")
+  expect tree == before
+}
+
+test "the id of a pruned state isn't given out again" {
+  var tree = UndoTree<Int>.new(0)
+  first = tree.record(1)
+  tree.undo()
+  tree.prune(first)
+  expect not tree.can_redo()
+  expect tree.record(2) > first
+  expect tree.get(first) is none
+}
+
+test "if redo's branch is pruned, it takes the one that was visited before" {
+  var tree = UndoTree<Int>.new(0)
+  for state in 1..=4 {
+    tree.record(state)
+    tree.undo()
+  }
+
+  for number in [2, 3, 0] { tree.go_to(id(number)) }
+  tree.prune(id(3))
+  tree.redo()
+  expect tree.state() == 2
+}
+
+test "a pruned handle is handed back, though it can't be copied" {
+  var tree = UndoTree<Handle>.new(Handle { slot: 1 })
+  second = tree.record(Handle { slot: 2 })
+  tree.undo()
+  expect tree.prune(second).map(each => each.state.slot) == [2]
+}

@@ -1,6 +1,6 @@
 // Compares the package with a slow model that's written from SPEC.md, and shares no code with it.
 import random
-import undotree { Id, UndoTree }
+import undotree { Id, Protected, Pruned, UndoTree }
 
 type Name = red | green | blue
 
@@ -16,6 +16,7 @@ type Step =
   | set_bookmark_at(Name, u8)
   | remove_bookmark(Name)
   | go_to_bookmark(Name)
+  | prune(u8)
 
 // States are numbered in the order they were made.
 type Model {
@@ -61,11 +62,34 @@ fn Model.visit(edit self, state: Int?) -> Bool {
   @kept.has(found)
 }
 
+fn Model.refusal(self, doomed: [Int]) -> Protected? {
+  if doomed.has(@current()) { return :current }
+  names = @bookmarks.filter((_, state) => doomed.has(state)).map((name, _) => "{name.name}")
+  :bookmark(try names.min())
+}
+
 fn id(number: Int) -> Id { Id { number } }
 
 fn numbers(ids: [Id]) -> List<Int> { ids.map(each => each.number) }
 
 fn content(state: Int) -> Text { "state {state}" }
+
+// Expects `prune` to remove just the doomed states, unless the model refuses.
+fn expect_pruning(
+  edit model: Model,
+  doomed: [Int],
+  prune: fn() -> List<Pruned<Text>> fails undotree.UnknownId | Protected,
+) {
+  refusal = model.refusal(doomed)
+  pruned = prune() catch Protected(reason) {
+    expect refusal == reason
+    return
+  }
+
+  expect refusal is none
+  expect pruned == doomed.map(state => Pruned { id: id(state), state: content(state) })
+  model.kept.retain(state => not doomed.has(state))
+}
 
 fn take_step(edit tree: UndoTree<Text>, edit model: Model, step: Step) {
   here = model.current()
@@ -108,6 +132,15 @@ fn take_step(edit tree: UndoTree<Text>, edit model: Model, step: Step) {
       tree.go_to_bookmark(name.name)
     } else {
       expect tree.go_to_bookmark(name.name) fails undotree.UnknownBookmark { .. }
+    }
+    :prune(choice) => {
+      top = model.pick(choice)
+      if model.kept.has(top) {
+        doomed = model.kept.filter(state => model.line(state).has(top))
+        expect_pruning(edit model, doomed, () => tree.prune(id(top)))
+      } else {
+        expect tree.prune(id(top)) fails undotree.UnknownId { .. }
+      }
     }
   }
 }
@@ -163,7 +196,8 @@ fn random_step(edit rng: random.Rng) -> Step {
     83..=84 => :set_bookmark(name)
     85..=86 => :set_bookmark_at(name, choice)
     87..=89 => :remove_bookmark(name)
-    else => :go_to_bookmark(name)
+    90..=92 => :go_to_bookmark(name)
+    else => :prune(choice)
   }
 }
 

@@ -15,12 +15,15 @@ pub data Node {
   parent: Id?,
   children: List<Id> = [],  // These are oldest first.
   redo: Id? = none,         // The child whose branch was visited last.
+  last_visit: Int = 0,      // Ranks this branch among its siblings, in case `redo`'s is pruned.
 }
 
 pub type Shape {
   pub readonly nodes: Map<Id, Node>,
   pub readonly root: Id,
   pub readonly next_number: Int,
+  visits: Int = 0,  // The clock for each node's `last_visit`.
+  removed_since_shrink: Int = 0,
 }
   claim @nodes.has(@root)
   claim every id, _ in @nodes { @root <= id and 0 <= id.number < @next_number }
@@ -34,10 +37,7 @@ pub type Shape {
   claim every id, node in @nodes {
     every child in node.children { @nodes.get(child) is some(below) and below.parent == id }
   }
-  // Redo has somewhere to go exactly when there's a child.
-  claim every _, node in @nodes {
-    if node.redo is some(child) { node.children.has(child) } else { node.children.is_empty() }
-  }
+  claim every _, node in @nodes { node.has_valid_redo() }
 
 pub fn Shape.new() -> Shape {
   root = Id { number: 0 }
@@ -63,7 +63,8 @@ pub fn Shape.add(edit self, parent: Id) -> Id {
   edit above = @nodes[parent]
   above.children.push(id)
   above.redo = id
-  @nodes[id] = Node { parent }
+  @visits += 1
+  @nodes[id] = Node { parent, last_visit: @visits }
   id
 }
 
@@ -78,6 +79,112 @@ pub fn Shape.leave(edit self, branch: Id) {
 
   parent = @parent(branch) else panic("the root is never left")
   @nodes[parent].redo = branch
+  @visits += 1
+  @nodes[branch].last_visit = @visits
+}
+
+// Removes some ids. Those that are left have to form one tree, which begins at `root`.
+pub fn Shape.remove(edit self, doomed: Set<Id>, root: Id) {
+  proved require @is_tree_without(doomed, root)
+  claim @root == root and @next_number == old @next_number
+  claim every id: Id { @has(id) == ((old self).has(id) and not doomed.has(id)) }
+  claim every id: Id {
+    if @has(id) and id != root { @parent(id) == (old self).parent(id) }
+  }
+
+  parents = surviving_parents(@nodes, doomed)
+  remove_nodes(edit @nodes, doomed)
+  forget_children(edit @nodes, parents, doomed)
+  prove every id, node in @nodes {
+    every child in node.children { (old self).parent(child) == id and not doomed.has(child) }
+  }
+
+  prove every _, node in @nodes { not node.children.has(root) }
+  @nodes[root].parent = none
+  @root = root
+
+  // Shrinking visits every node, so it waits until enough have gone to pay for that.
+  @removed_since_shrink += doomed.size
+  if @removed_since_shrink > @nodes.size {
+    @nodes.shrink_to_fit()
+    @removed_since_shrink = 0
+  }
+}
+
+// Returns the states that lose a child. It's a set so that each is mended once, however many of its
+// children go.
+fn surviving_parents(nodes: Map<Id, Node>, doomed: Set<Id>) -> Set<Id> {
+  claim every parent in result {
+    not doomed.has(parent) and any id in doomed { nodes.get(id)?.parent == parent }
+  }
+
+  claim every id in doomed {
+    if nodes.get(id)?.parent is some(parent) { doomed.has(parent) or result.has(parent) }
+  }
+
+  var parents = Set<Id>()
+  for id in doomed {
+    if nodes[id].parent is some(parent) and not doomed.has(parent) { parents.add(parent) }
+  }
+
+  parents
+}
+
+fn remove_nodes(edit nodes: Map<Id, Node>, doomed: Set<Id>) {
+  claim every id: Id {
+    nodes.get(id) == if doomed.has(id) { none } else { (old nodes).get(id) }
+  }
+
+  for id in doomed { nodes.swap_remove(id) }
+}
+
+// Takes the doomed ids out of each parent's children, and points its redo at the last visited of
+// the rest.
+fn forget_children(edit nodes: Map<Id, Node>, parents: Set<Id>, doomed: Set<Id>) {
+  claim every id: Id { nodes.has(id) == (old nodes).has(id) }
+  claim every id, node in nodes {
+    if parents.has(id) {
+      node.has_forgotten((old nodes)[id], doomed)
+    } else {
+      node == (old nodes)[id]
+    }
+  }
+
+  for parent in parents {
+    invariant every id: Id { nodes.has(id) == (old nodes).has(id) }
+    invariant every id, node in nodes {
+      if parents.has(id) and not _rest.has(id) {
+        node.has_forgotten((old nodes)[id], doomed)
+      } else {
+        node == (old nodes)[id]
+      }
+    }
+
+    children = nodes[parent].children.filter(child => not doomed.has(child))
+    redo = children.max_by(child => nodes[child].last_visit)
+    nodes[parent] = Node { ..nodes[parent], redo, children }
+  }
+}
+
+// Whether this node is `before` without its doomed children.
+spec fn Node.has_forgotten(self, before: Node, doomed: Set<Id>) -> Bool {
+  @parent == before.parent and @has_valid_redo() and every id: Id {
+    @children.has(id) == (before.children.has(id) and not doomed.has(id))
+  }
+}
+
+// Whether redo leads to one of the children, if there are any.
+spec fn Node.has_valid_redo(self) -> Bool {
+  if @redo is some(child) { @children.has(child) } else { @children.is_empty() }
+}
+
+// Whether the ids that aren't doomed form one tree, which begins at `root`.
+pub spec fn Shape.is_tree_without(self, doomed: Set<Id>, root: Id) -> Bool {
+  @has(root) and not doomed.has(root) and (every id in doomed { @has(id) }) and every id: Id {
+    if @has(id) and not doomed.has(id) {
+      root <= id and (id == root) != (@parent(id) is some(parent) and not doomed.has(parent))
+    }
+  }
 }
 
 // Whether `id` is in the branch that begins at `top`, and so is `top` or descends from it.
@@ -86,6 +193,13 @@ pub spec fn Shape.is_within(self, id: Id, top: Id) -> Bool {
   claim if result { top <= id }
 
   id == top or (@parent(id) is some(parent) and @is_within(parent, top))
+}
+
+pub proof fn Shape.is_within_root(self, id: Id) {
+  claim if @has(id) { @is_within(id, @root) }
+  decreases max(id.number, 0)
+
+  if @parent(id) is some(parent) { @is_within_root(parent) }
 }
 
 // Whether two shapes have the same ids and parents, and differ at most in where redo leads.
