@@ -300,6 +300,26 @@ pub fn UndoTree.prune(edit self, top: Id) -> ignorable List<Pruned<T>> fails Unk
   @remove(doomed, @shape.root)
 }
 
+// Makes `top` the root, by removing its ancestors and their other branches. Returns those states,
+// oldest first.
+pub fn UndoTree.prune_outside(edit self, top: Id) -> ignorable List<Pruned<T>>
+    fails UnknownId | Protected {
+  claim succeeds
+    == ((old self).has(top) and every id: Id {
+      if (old self).is_protected(id) { (old self).is_within(id, top) }
+    })
+
+  claim if succeeds { @is_pruned_from(old self, result) } else { identical(self, old self) }
+  claim if succeeds {
+    every id: Id { @has(id) == (old self).is_within(id, top) }
+  }
+
+  @check_known(top)
+  doomed = selections.outside(@shape, top)
+  @check_unprotected(doomed)
+  @remove(doomed, top)
+}
+
 fn UndoTree.check_unprotected(self, doomed: Set<Id>) fails Protected {
   claim succeeds == every id: Id {
     if @is_protected(id) { not doomed.has(id) }

@@ -182,3 +182,23 @@ test "a pruned handle is handed back, though it can't be copied" {
   tree.undo()
   expect tree.prune(second).map(each => each.state.slot) == [2]
 }
+
+test "pruning outside a branch makes it the whole tree" {
+  var tree = sample()
+  expect tree.prune_outside(id(0)).is_empty()
+  expect states(tree.prune_outside(id(4))) == [0, 1, 2, 3, 5]
+  expect tree.root() == id(4) and tree.parent(id(4)) is none and tree.state() == 6
+  expect tree.undo()
+  expect not tree.undo()
+  expect not tree.earlier()
+}
+
+test "pruning outside a branch is refused unless it holds the current state and every bookmark" {
+  var tree = sample()
+  tree.set_bookmark_at("start", id(0))
+  before = copy tree
+  expect tree.prune_outside(id(2)) fails Protected.current
+  expect tree.prune_outside(id(4)) fails Protected.bookmark("start")
+  expect tree.prune_outside(id(7)) fails UnknownId { id: id(7) }
+  expect tree == before
+}

@@ -17,6 +17,7 @@ type Step =
   | remove_bookmark(Name)
   | go_to_bookmark(Name)
   | prune(u8)
+  | prune_outside(u8)
 
 // States are numbered in the order they were made.
 type Model {
@@ -142,6 +143,15 @@ fn take_step(edit tree: UndoTree<Text>, edit model: Model, step: Step) {
         expect tree.prune(id(top)) fails undotree.UnknownId { .. }
       }
     }
+    :prune_outside(choice) => {
+      top = model.pick(choice)
+      if model.kept.has(top) {
+        doomed = model.kept.filter(state => not model.line(state).has(top))
+        expect_pruning(edit model, doomed, () => tree.prune_outside(id(top)))
+      } else {
+        expect tree.prune_outside(id(top)) fails undotree.UnknownId { .. }
+      }
+    }
   }
 }
 
@@ -197,6 +207,7 @@ fn random_step(edit rng: random.Rng) -> Step {
     85..=86 => :set_bookmark_at(name, choice)
     87..=89 => :remove_bookmark(name)
     90..=92 => :go_to_bookmark(name)
+    93..=94 => :prune_outside(choice)
     else => :prune(choice)
   }
 }
