@@ -156,6 +156,34 @@ pub fn UndoTree.redo(edit self) -> ignorable Bool {
   true
 }
 
+// Returns the states that repeated undos would reach, nearest first.
+pub fn UndoTree.undo_path(self) -> List<Id> {
+  var path = List<Id>(), at = @current
+  while @parent(at) is some(parent) {
+    decreases at.number
+
+    path.push(parent)
+    at = parent
+  }
+
+  path
+}
+
+// Returns the states that repeated redos would reach, nearest first.
+pub fn UndoTree.redo_path(self) -> List<Id> {
+  claim every id in result { @has(id) }
+
+  var path = List<Id>(), at = @current
+  while @shape.redo(at) is some(child) {
+    decreases @shape.next_number - at.number
+
+    path.push(child)
+    at = child
+  }
+
+  path
+}
+
 // Returns every state's id, oldest first.
 pub fn UndoTree.ids(self) -> List<Id> {
   claim every id: Id { result.has(id) == @has(id) }
@@ -318,6 +346,24 @@ pub fn UndoTree.prune_outside(edit self, top: Id) -> ignorable List<Pruned<T>>
   doomed = selections.outside(@shape, top)
   @check_unprotected(doomed)
   @remove(doomed, top)
+}
+
+// Removes each state that's neither on the way to the current state or a bookmark, nor on the redo
+// path. Returns those states, oldest first. It's never refused.
+pub fn UndoTree.prune_abandoned(edit self) -> ignorable List<Pruned<T>> {
+  claim @is_pruned_from(old self, result)
+  claim every id: Id {
+    @has(id) == any tip: Id {
+      ((old self).is_protected(tip) or (old self).redo_path().has(tip))
+        and (old self).is_within(tip, id)
+    }
+  }
+
+  var tips = @redo_path() + @marks.values()
+  tips.push(@current)
+  doomed = selections.off_the_way_to(@shape, tips)
+  proof @shape.is_within_root(@current)
+  @remove(doomed, @shape.root)
 }
 
 fn UndoTree.check_unprotected(self, doomed: Set<Id>) fails Protected {

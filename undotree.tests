@@ -202,3 +202,21 @@ test "pruning outside a branch is refused unless it holds the current state and 
   expect tree.prune_outside(id(7)) fails UnknownId { id: id(7) }
   expect tree == before
 }
+
+test "the undo and redo paths list where those calls would lead" {
+  var tree = sample()
+  tree.go_to(id(2))
+  expect tree.undo_path() == ids([1, 0]) and tree.redo_path() == ids([5])
+}
+
+test "pruning what's abandoned keeps the undo path, the redo path and the way to each bookmark" {
+  var tree = sample()
+  tree.set_bookmark_at("fork", id(2))
+  tree.go_to(id(1))
+  expect states(tree.prune_abandoned()) == [3, 5]
+  expect tree.prune_abandoned().is_empty()
+
+  tree.remove_bookmark("fork")
+  expect states(tree.prune_abandoned()) == [2]
+  expect tree.undo_path() == ids([0]) and tree.redo_path() == ids([4, 6])
+}

@@ -18,6 +18,7 @@ type Step =
   | go_to_bookmark(Name)
   | prune(u8)
   | prune_outside(u8)
+  | prune_abandoned
 
 // States are numbered in the order they were made.
 type Model {
@@ -54,6 +55,12 @@ fn Model.last_visited_child(self, state: Int) -> Int? {
   }
 
   panic("a state is visited when it's made")
+}
+
+fn Model.redo_path(self) -> List<Int> {
+  var path = List<Int>()
+  while @last_visited_child(path.last() else @current()) is some(child) { path.push(child) }
+  path
 }
 
 // Moves to a state, and returns false if there's no such state.
@@ -152,6 +159,11 @@ fn take_step(edit tree: UndoTree<Text>, edit model: Model, step: Step) {
         expect tree.prune_outside(id(top)) fails undotree.UnknownId { .. }
       }
     }
+    :prune_abandoned => {
+      tips = model.redo_path() + model.bookmarks.values() + [here]
+      doomed = model.kept.filter(state => not tips.any(tip => model.line(tip).has(state)))
+      expect_pruning(edit model, doomed, () => tree.prune_abandoned())
+    }
   }
 }
 
@@ -162,6 +174,8 @@ fn compare(tree: UndoTree<Text>, model: Model) {
   expect tree.root().number == model.kept.min() and tree.newest().number == model.kept.max()
   expect tree.can_undo() == (model.parent(here) is not none)
   expect tree.can_redo() == not model.children(here).is_empty()
+  expect numbers(tree.undo_path()) == model.line(here)[1..].filter(state => model.kept.has(state))
+  expect numbers(tree.redo_path()) == model.redo_path()
   expect tree.bookmarks().map(mark => (mark.name, mark.id.number))
     == model.bookmarks.map((name, state) => ("{name.name}", state)).sorted()
 
@@ -208,6 +222,7 @@ fn random_step(edit rng: random.Rng) -> Step {
     87..=89 => :remove_bookmark(name)
     90..=92 => :go_to_bookmark(name)
     93..=94 => :prune_outside(choice)
+    95 => :prune_abandoned
     else => :prune(choice)
   }
 }

@@ -23,6 +23,67 @@ pub fn outside(shape: Shape, top: Id) -> Set<Id> {
   if top == shape.root { Set() } else { branch_except(shape, shape.root, top) }
 }
 
+// Returns every state that's neither one of the tips nor an ancestor of one.
+pub fn off_the_way_to(shape: Shape, tips: [Id]) -> Set<Id> {
+  proved require every tip in tips { shape.has(tip) }
+  claim every id: Id {
+    result.has(id) == (shape.has(id) and not leads_to_any(shape, id, tips))
+  }
+
+  claim every id: Id {
+    if shape.parent(id) is some(parent) and result.has(parent) { result.has(id) }
+  }
+
+  var kept = Set<Id>()
+  for done, tip in tips {
+    invariant has_all_parents(shape, kept)
+    invariant every id: Id { kept.has(id) == leads_to_any(shape, id, tips[..done]) }
+
+    add_with_ancestors(shape, edit kept, tip)
+  }
+
+  Set.of(shape.nodes.keys().filter(id => not kept.has(id)))
+}
+
+// It stops at the first state that's already kept, so tips that share a past only climb it once.
+fn add_with_ancestors(shape: Shape, edit kept: Set<Id>, tip: Id) {
+  proved require has_all_parents(shape, kept)
+  claim has_all_parents(shape, kept)
+  claim every id: Id {
+    kept.has(id) == ((old kept).has(id) or shape.is_within(tip, id))
+  }
+
+  var at = tip
+  while not kept.has(at) {
+    invariant every id: Id {
+      if (old kept).has(id) { kept.has(id) }
+    }
+
+    invariant every id: Id {
+      if kept.has(id) and not (old kept).has(id) { id > at }
+    }
+
+    invariant every id: Id {
+      (kept.has(id) or shape.is_within(at, id)) == ((old kept).has(id) or shape.is_within(tip, id))
+    }
+
+    invariant every id in kept {
+      if shape.parent(id) is some(parent) { parent == at or kept.has(parent) }
+    }
+
+    decreases max(at.number, 0)
+
+    kept.add(at)
+    at = shape.parent(at) else return
+  }
+
+  prove every id: Id {
+    if shape.is_within(at, id) { kept.has(id) }
+  } by {
+    reaches_ancestor(shape, kept, at, id)
+  }
+}
+
 fn branch_except(shape: Shape, top: Id, spared: Id?) -> Set<Id> {
   require shape.has(top)
   proved require is_selected(shape, top, spared, top)
@@ -52,6 +113,16 @@ fn branch_except(shape: Shape, top: Id, spared: Id?) -> Set<Id> {
   found
 }
 
+pub spec fn leads_to_any(shape: Shape, id: Id, tips: [Id]) -> Bool {
+  any tip in tips { shape.is_within(tip, id) }
+}
+
+spec fn has_all_parents(shape: Shape, ids: Set<Id>) -> Bool {
+  every id in ids {
+    if shape.parent(id) is some(parent) { ids.has(parent) }
+  }
+}
+
 // Whether `id` is in the branch that begins at `top`, and not in the spared one.
 spec fn is_selected(shape: Shape, top: Id, spared: Id?, id: Id) -> Bool {
   shape.is_within(id, top) and not (spared is some(other) and shape.is_within(id, other))
@@ -70,4 +141,13 @@ proof fn reaches_descendant(shape: Shape, found: Set<Id>, top: Id, spared: Id?, 
   decreases max(id.number, 0)
 
   if shape.parent(id) is some(parent) { reaches_descendant(shape, found, top, spared, parent) }
+}
+
+// A set that has the parents of all its members has their other ancestors too.
+proof fn reaches_ancestor(shape: Shape, kept: Set<Id>, id: Id, top: Id) {
+  require has_all_parents(shape, kept) and kept.has(id)
+  claim if shape.is_within(id, top) { kept.has(top) }
+  decreases max(id.number, 0)
+
+  if shape.parent(id) is some(parent) { reaches_ancestor(shape, kept, parent, top) }
 }

@@ -190,7 +190,7 @@ pub spec fn Shape.is_tree_without(self, doomed: Set<Id>, root: Id) -> Bool {
 // Whether `id` is in the branch that begins at `top`, and so is `top` or descends from it.
 pub spec fn Shape.is_within(self, id: Id, top: Id) -> Bool {
   decreases max(id.number, 0)
-  claim if result { top <= id }
+  claim if result { top <= id and @has(top) == @has(id) }
 
   id == top or (@parent(id) is some(parent) and @is_within(parent, top))
 }
