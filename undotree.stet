@@ -4,12 +4,14 @@
 pub module
 
 import sorted { SortedMap }
+import ./tree/layout
 import ./tree/routes
 import ./tree/selections
 import ./tree/shape { Shape }
 
 pub type Id = shape.Id
 pub type Route = routes.Route
+pub type Row = layout.Row
 
 pub data Bookmark { name: Text, id: Id }
 
@@ -103,6 +105,12 @@ pub fn UndoTree.children(self, id: Id) -> [Id] {
   claim every child: Id { result.has(child) == (@parent(child) == id) }
 
   if @shape.nodes.get(id) is some(node) { node.children } else { [] }
+}
+
+// Returns a state and all that descends from it, oldest first, which is what `prune` would remove.
+// The list is empty for an unknown id.
+pub fn UndoTree.branch(self, top: Id) -> List<Id> {
+  if @has(top) { selections.branch(@shape, top).keys().sorted() } else { [] }
 }
 
 // Adds a state as a child of the current one, and moves to it. Any states that had been undone stay
@@ -421,6 +429,31 @@ fn take_states<T: Owned>(edit states: SortedMap<Id, T>, ids: [Id]) -> List<Prune
   }
 
   pruned
+}
+
+// Returns a row for every state, laid out for a picture of the tree. Each state is followed by its
+// side branches, oldest first, and then by its largest branch, which stays in its lane.
+pub fn UndoTree.rows(self) -> List<Row> {
+  var names = Map<Id, List<Text>>()
+  for mark in @bookmarks() { names.get_or_insert(mark.id, []).push(mark.name) }
+
+  var rows = layout.rows(@shape, @ids())
+  for edit row in rows {
+    if names.swap_remove(row.id) is some(found) { row.bookmarks = found }
+  }
+
+  rows
+}
+
+// Draws `rows()` as text, with a line for each state and no line break at the end. The current
+// state has a filled circle, and bookmarks are in brackets.
+pub fn UndoTree.draw<T: Owned, E>(self, label: fn(T) -> Text fails E) -> Text fails E {
+  lines = @rows().map(row => {
+    state = @get(row.id) else panic("every row has a state")
+    layout.line(row, label(state), row.id == @current)
+  })
+
+  lines.join("\n")
 }
 
 fn UndoTree.move_to(edit self, id: Id) {

@@ -220,3 +220,39 @@ test "pruning what's abandoned keeps the undo path, the redo path and the way to
   expect states(tree.prune_abandoned()) == [2]
   expect tree.undo_path() == ids([0]) and tree.redo_path() == ids([4, 6])
 }
+
+test "a drawing shows the branches, the bookmarks and the current state" {
+  var tree = sample()
+  tree.set_bookmark_at("second", id(3))
+  tree.set_bookmark_at("first", id(3))
+  expect tree.draw(state => "is {state}") == """
+    ○ #0 is 0
+    ○ #1 is 1
+    ├─○ #4 is 4
+    │ ● #6 is 6
+    ○ #2 is 2
+    ├─○ #3 is 3 [first] [second]
+    ○ #5 is 5
+    """
+}
+
+test "a line break in a label or a name doesn't break the drawing" {
+  var tree = UndoTree<Text>.new("two\nlines")
+  tree.record("")
+  tree.set_bookmark("a\rb")
+  expect tree.draw(state => state) == "○ #0 two lines\n● #1 [a b]"
+}
+
+test "a history that forks at every step stays narrow, whichever child goes on" {
+  var tree = UndoTree<Int>.new(0)
+  goes_on = each(0, 1)
+  for _ in 0..100 {
+    fork = tree.current
+    tree.record(0)
+    tree.undo()
+    tree.record(0)
+    tree.go_to(tree.children(fork)[goes_on])
+  }
+
+  expect tree.rows().all(row => row.lane <= 1)
+}

@@ -47,6 +47,10 @@ fn Model.children(self, state: Int) -> List<Int> {
   @kept.filter(other => @kept.has(state) and @parents[other] == state)
 }
 
+fn Model.branch(self, top: Int) -> List<Int> {
+  @kept.filter(state => @kept.has(top) and @line(state).has(top))
+}
+
 fn Model.last_visited_child(self, state: Int) -> Int? {
   children = @children(state)
   if children.is_empty() { return none }
@@ -72,8 +76,11 @@ fn Model.visit(edit self, state: Int?) -> Bool {
 
 fn Model.refusal(self, doomed: [Int]) -> Protected? {
   if doomed.has(@current()) { return :current }
-  names = @bookmarks.filter((_, state) => doomed.has(state)).map((name, _) => "{name.name}")
-  :bookmark(try names.min())
+  :bookmark(try @names_on(doomed).first())
+}
+
+fn Model.names_on(self, states: [Int]) -> List<Text> {
+  @bookmarks.filter((_, state) => states.has(state)).map((name, _) => "{name.name}").sorted()
 }
 
 fn id(number: Int) -> Id { Id { number } }
@@ -144,7 +151,7 @@ fn take_step(edit tree: UndoTree<Text>, edit model: Model, step: Step) {
     :prune(choice) => {
       top = model.pick(choice)
       if model.kept.has(top) {
-        doomed = model.kept.filter(state => model.line(state).has(top))
+        doomed = model.branch(top)
         expect_pruning(edit model, doomed, () => tree.prune(id(top)))
       } else {
         expect tree.prune(id(top)) fails undotree.UnknownId { .. }
@@ -184,6 +191,7 @@ fn compare(tree: UndoTree<Text>, model: Model) {
     expect tree.get(id(state)) == if model.kept.has(state) { some(content(state)) } else { none }
     expect tree.parent(id(state))?.number == model.parent(state)
     expect numbers(tree.children(id(state))) == model.children(state)
+    expect numbers(tree.branch(id(state))) == model.branch(state)
   }
 
   for state in model.kept {
@@ -196,11 +204,26 @@ fn compare(tree: UndoTree<Text>, model: Model) {
   }
 }
 
+// Reads the rows as a person would, and expects to find the model's tree in them.
+fn compare_rows(rows: [undotree.Row], model: Model) {
+  expect rows.map(row => row.id.number).sorted() == model.kept
+  for at, row in rows {
+    state = row.id.number
+    parents_lane = if row.starts_side_branch { row.lane - 1 } else { row.lane }
+    above = rows[..at].last_where(other => other.lane <= parents_lane)
+    expect above?.id.number == model.parent(state) and (above?.lane else 0) == parents_lane
+    expect row.depth == model.line(state).count(other => model.kept.has(other)) - 1
+    expect 1 << row.lane <= rows.size
+    expect row.bookmarks == model.names_on([state])
+  }
+}
+
 fn run(steps: [Step]) {
   var tree = UndoTree<Text>.new(content(0)), model = Model {}
   for step in steps {
     take_step(edit tree, edit model, step)
     compare(tree, model)
+    compare_rows(tree.rows(), model)
   }
 }
 
