@@ -497,6 +497,11 @@ pub spec fn UndoTree.is_pruned_from(self, before: UndoTree<T>, pruned: [Pruned<T
     and (every id: Id {
       if @has(id) and id != @root() { @parent(id) == before.parent(id) }
     })
+    and (every id: Id {
+      if before.shape.redo(id) is some(child) and @has(id) and @has(child) {
+        @shape.redo(id) == child
+      }
+    })
     and (every each in pruned { identical(before.get(each.id), some(each.state)) })
     and every id: Id {
       pruned.any(each => each.id == id) == (before.has(id) and not @has(id))

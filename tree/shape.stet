@@ -92,6 +92,10 @@ pub fn Shape.remove(edit self, doomed: Set<Id>, root: Id) {
     if @has(id) and id != root { @parent(id) == (old self).parent(id) }
   }
 
+  claim every id: Id {
+    if (old self).redo(id) is some(child) and @has(id) and @has(child) { @redo(id) == child }
+  }
+
   parents = surviving_parents(@nodes, doomed)
   remove_nodes(edit @nodes, doomed)
   forget_children(edit @nodes, parents, doomed)
@@ -138,8 +142,8 @@ fn remove_nodes(edit nodes: Map<Id, Node>, doomed: Set<Id>) {
   for id in doomed { nodes.swap_remove(id) }
 }
 
-// Takes the doomed ids out of each parent's children, and points its redo at the last visited of
-// the rest.
+// Takes the doomed ids out of each parent's children. If its redo led to one, it's pointed at the
+// last visited of the rest.
 fn forget_children(edit nodes: Map<Id, Node>, parents: Set<Id>, doomed: Set<Id>) {
   claim every id: Id { nodes.has(id) == (old nodes).has(id) }
   claim every id, node in nodes {
@@ -161,14 +165,25 @@ fn forget_children(edit nodes: Map<Id, Node>, parents: Set<Id>, doomed: Set<Id>)
     }
 
     children = nodes[parent].children.filter(child => not doomed.has(child))
-    redo = children.max_by(child => nodes[child].last_visit)
+    redo = if nodes[parent].redo is some(child) and children.has(child) {
+      some(child)
+    } else {
+      children.max_by(other => nodes[other].last_visit)
+    }
+
     nodes[parent] = Node { ..nodes[parent], redo, children }
   }
 }
 
 // Whether this node is `before` without its doomed children.
 spec fn Node.has_forgotten(self, before: Node, doomed: Set<Id>) -> Bool {
-  @parent == before.parent and @has_valid_redo() and every id: Id {
+  keeps_redo = if before.redo is some(child) and @children.has(child) {
+    @redo == child
+  } else {
+    true
+  }
+
+  @parent == before.parent and @has_valid_redo() and keeps_redo and every id: Id {
     @children.has(id) == (before.children.has(id) and not doomed.has(id))
   }
 }
