@@ -1,2 +1,78 @@
 # undotree
-An undo history for states of any type that keeps every branch.
+An undo history for states of any type that keeps every branch. Undo a few steps and make a new edit, and the states that you undid stay in the tree until you prune them.
+
+Add it to a Stet project with `stet add PATH/TO/undotree you/undotree`, and then:
+
+```stet
+import you/undotree { Protected, UndoTree }
+
+fn main() {
+  var history = UndoTree<Text>.new("blank")
+  circle = history.record("circle")
+  history.set_bookmark("first try")
+  history.undo()
+  history.record("square")  // This starts a second branch, and the circle stays.
+  Console.print(history.draw(state => state))
+
+  history.earlier()  // This goes to the state that was made before, on whichever branch.
+  Console.print(history.state())
+  history.later()
+
+  _ = history.prune(circle) catch Protected(reason) { Console.print("{reason}") }
+}
+```
+```text
+○ #0 blank
+├─○ #1 circle [first try]
+● #2 square
+circle
+pruning would remove the state bookmarked as "first try"
+```
+
+demo/main.stet is a longer program, which compares rival budgets.
+
+## Calls
+Each state has an `Id`, whose `number` counts up from 0 and is never reused. Nothing ties an id to its tree, so use it only with the tree that it came from.
+
+| To | Call | Notes |
+|-|-|-|
+| Add a state | `record(state)` | It becomes a child of the current state, and then the current one. Returns its id. |
+| Read | `current`, `state()`, `get(id)`, `has(id)`, `size()` | States are lent, and not copied. |
+| Undo and redo | `undo()`, `redo()`, `can_undo()`, `can_redo()` | Redo takes the branch that was visited last, by any kind of move. |
+| Step in the order of creation | `earlier()`, `later()` | Like `undo` and `redo`, they return false if there's nowhere to go. |
+| Jump | `go_to(id)`, `go_to_bookmark(name)` | |
+| Name a state | `set_bookmark(name)`, `set_bookmark_at(name, id)`, `remove_bookmark(name)`, `bookmark(name)`, `bookmarks()` | A state can have several names. Setting one that's in use moves it, and returns the id that it was on. |
+| Find a route | `route(start, end)` | Undo each id in `up` to reach `ancestor`, and then redo each in `down`. |
+| Remove a branch | `prune(id)` | Removes the state and its descendants, which `branch(id)` lists. |
+| Forget the past | `prune_outside(id)` | Removes all but that branch, so that `id` becomes the root. |
+| Tidy up | `prune_abandoned()` | Keeps only the current state, the bookmarked ones, their ancestors and the redo path. |
+| Explore | `root()`, `newest()`, `ids()`, `parent(id)`, `children(id)`, `undo_path()`, `redo_path()` | |
+| Display | `rows()`, `draw(label)` | Each row has an id, a depth, a lane and its bookmarks. A state's largest branch stays in its lane, so the picture stays narrow. |
+
+Pruning that would remove the current state or a bookmarked one fails with `Protected`. Moving to, bookmarking, pruning or routing with an id that isn't in the tree fails with `UnknownId`, and `go_to_bookmark` can fail with `UnknownBookmark`. A call that fails changes nothing.
+
+## Memory and time
+The tree stores whole states, so for large documents store a handle, or a `Frozen` value that shares its parts. A state needn't be copyable. Each kind of pruning returns the states that it removed, so that you can release their handles. The package doesn't save a tree to disk.
+
+Nothing is ever dropped for you. To keep 100 undos, do this after each `record`:
+
+```stet
+if history.undo_path().get(99) is some(oldest) {
+  _ = history.prune_outside(oldest) catch Protected(_) {}  // A bookmark holds on to the past.
+}
+```
+
+With Ints as states, each took about 130 bytes, or about 300 after heavy pruning. Recording, undoing, redoing and reading take constant or logarithmic time. A route, a jump or a chronological step takes time for each state on the route. `prune` and `prune_outside` look at the states that they'd remove, the bookmarks, and the pruned state's siblings. `prune_abandoned` and the display calls look at the whole tree.
+
+## What's proved
+- Only pruning loses a state, and no call changes one. An id is never reused, and a pruned id never finds anything again.
+- Redo straight after undo returns to the same place.
+- Stepping forward from the oldest state visits every survivor once, in order, and `earlier` steps to the survivor just before the current one.
+- The current state and every bookmarked state always exist. `prune` and `prune_outside` of a known id are refused exactly when they would remove one, and then change nothing.
+- Pruning removes exactly the states that the table says, and returns those. The others keep their parents, apart from a new root. The redo path that `prune_abandoned` keeps is whatever `redo_path()` lists, which is only tested.
+- A route goes one parent at a time up to the nearest common ancestor, and one child at a time down to its end.
+
+The proofs are checked for states of Int and Text, and cover calls that return. That no call panics is only tested.
+
+## What's only tested
+A slow model of the spec checks which branch redo takes after jumps and pruning, the undo and redo paths, `branch`, `bookmarks`, the order of children and of pruned states, the reason for a refusal, and the rows. Examples check the drawing. test/large.stet runs deep, wide and forking trees of a million states. Memory use was measured by hand.
