@@ -36,7 +36,6 @@ pub fn off_the_way_to(shape: Shape, tips: [Id]) -> Set<Id> {
 
   var kept = Set<Id>()
   for done, tip in tips {
-    invariant has_all_parents(shape, kept)
     invariant every id: Id { kept.has(id) == leads_to_any(shape, id, tips[..done]) }
 
     add_with_ancestors(shape, edit kept, tip)

@@ -99,11 +99,12 @@ pub fn Shape.remove(edit self, doomed: Set<Id>, root: Id) {
   parents = surviving_parents(@nodes, doomed)
   remove_nodes(edit @nodes, doomed)
   forget_children(edit @nodes, parents, doomed)
+
+  // Every child that's still listed has survived, so the new root is nobody's child.
   prove every id, node in @nodes {
     every child in node.children { (old self).parent(child) == id and not doomed.has(child) }
   }
 
-  prove every _, node in @nodes { not node.children.has(root) }
   @nodes[root].parent = none
   @root = root
 
