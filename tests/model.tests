@@ -255,3 +255,21 @@ test "it agrees with the model over long sessions" {
   var rng = random.new(each(0..30))
   run(List.filled_by(200, _ => random_step(edit rng)))
 }
+
+// Only a fork with three or more branches shows which one redo falls back on, and the sessions
+// above seldom make one and then prune it.
+test "it agrees with the model as a wide fork's branches are visited and then pruned" {
+  var rng = random.new(each(0..30)), steps = List<Step>(), tops = List<u8>()
+  for top in 1..16 by 3 {
+    steps.extend([:record, :record, :undo, :record, :go_to(0)])
+    tops.push(u8(top))
+  }
+
+  rng.shuffle(edit tops)
+  for top in tops {
+    for _ in 0..rng.below(6) { steps.push(:go_to(u8(rng.below(16)))) }
+    steps.extend([:go_to(0), :prune(top)])
+  }
+
+  run(steps)
+}
