@@ -22,3 +22,5 @@
 - Recording always adds a state, even one that's equal to the current state.
 - Any text is a bookmark's name, including the empty text, and names are compared byte for byte.
 - When the branch that redo would take is pruned, redo takes the last visited of those that are left.
+- In the rows and the drawing, side branches come oldest first. If a state's largest branches are
+  the same size, the newest of them stays in its lane.

@@ -432,7 +432,8 @@ fn take_states<T: Owned>(edit states: SortedMap<Id, T>, ids: [Id]) -> List<Prune
 }
 
 // Returns a row for every state, laid out for a picture of the tree. Each state is followed by its
-// side branches, oldest first, and then by its largest branch, which stays in its lane.
+// side branches, oldest first, and then by its largest branch, which stays in its lane. Of several
+// that are as large, that's the newest.
 pub fn UndoTree.rows(self) -> List<Row> {
   var names = Map<Id, List<Text>>()
   for mark in @bookmarks() { names.get_or_insert(mark.id, []).push(mark.name) }

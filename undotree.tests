@@ -35,19 +35,22 @@ test "a state needn't be copyable or comparable" {
   expect tree.state().slot == 1
 }
 
-// Makes this tree, in which each state is its own id's number, and leaves 6 as the current state.
-//   0 ─ 1 ┬ 2 ┬ 3
-//         │   └ 5
-//         └ 4 ─ 6
-fn sample() -> UndoTree<Int> {
+// Makes a tree in which each state is its own id's number, and state n + 1 is made from parents[n].
+fn grown(parents: [Int]) -> UndoTree<Int> {
   var tree = UndoTree<Int>.new(0)
-  for at, parent in [0, 1, 2, 1, 2, 4] {
+  for at, parent in parents {
     tree.go_to(id(parent))
     tree.record(at + 1)
   }
 
   tree
 }
+
+// Makes this tree, and leaves 6 as the current state.
+//   0 ─ 1 ┬ 2 ┬ 3
+//         │   └ 5
+//         └ 4 ─ 6
+fn sample() -> UndoTree<Int> { grown([0, 1, 2, 1, 2, 4]) }
 
 fn id(number: Int) -> Id { Id { number } }
 
@@ -74,6 +77,13 @@ test "an unknown id is refused" {
   expect tree.go_to(unknown) fails UnknownId { id: unknown }
   expect tree.get(unknown) is none and tree.parent(unknown) is none
   expect tree.children(unknown).is_empty() and tree.state() == 6
+}
+
+test "each refusal says what was wrong" {
+  expect "{UnknownId { id: id(7) }}" == "there is no state #7"
+  expect "{UnknownBookmark { name: "draft" }}" == `there is no bookmark named "draft"`
+  expect "{Protected.current}" == "pruning would remove the current state"
+  expect "{Protected.bookmark("draft")}" == `pruning would remove the state bookmarked as "draft"`
 }
 
 test "redo follows the branch that was visited last, and not the newest" {
@@ -234,6 +244,45 @@ test "a drawing shows the branches, the bookmarks and the current state" {
     ├─○ #3 is 3 [first] [second]
     ○ #5 is 5
     """
+}
+
+test "side branches come oldest first, and the newest of the largest stays in its lane" {
+  tree = grown([0, 0, 0, 0, 0, 2, 4])
+  expect tree.draw(_ => "") == """
+    ○ #0
+    ├─○ #1
+    ├─○ #2
+    │ ○ #6
+    ├─○ #3
+    ├─○ #5
+    ○ #4
+    ● #7
+    """
+}
+
+test "the lanes to the left of a side branch carry on past it" {
+  tree = grown([0, 0, 1, 1, 2, 2, 3, 3, 4, 4, 5, 5, 6, 6])
+  expect tree.draw(_ => "") == """
+    ○ #0
+    ├─○ #1
+    │ ├─○ #3
+    │ │ ├─○ #7
+    │ │ ○ #8
+    │ ○ #4
+    │ ├─○ #9
+    │ ○ #10
+    ○ #2
+    ├─○ #5
+    │ ├─○ #11
+    │ ○ #12
+    ○ #6
+    ├─○ #13
+    ● #14
+    """
+}
+
+test "a label's failure is passed on" {
+  expect sample().draw(state => fail UnknownId { id: id(state) }) fails UnknownId { id: id(0) }
 }
 
 test "a line break in a label or a name doesn't break the drawing" {

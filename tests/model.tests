@@ -83,6 +83,19 @@ fn Model.names_on(self, states: [Int]) -> List<Text> {
   @bookmarks.filter((_, state) => states.has(state)).map((name, _) => "{name.name}").sorted()
 }
 
+// Returns a branch's states in the order of their rows, each with what's drawn to its left.
+fn Model.picture(self, top: Int, margin: Str, starts_side_branch: Bool) -> List<(Int, Text)> {
+  var picture: List<(Int, Text)> = [(top, if starts_side_branch { margin + "├─" } else { margin })]
+  below: Text = if starts_side_branch { margin + "│ " } else { margin }
+  children = @children(top)
+  main = children.sorted_by(child => @branch(child).size).last() else return picture
+  for child in children {
+    if child != main { picture.append(@picture(child, below, true)) }
+  }
+
+  picture + @picture(main, below, false)
+}
+
 fn id(number: Int) -> Id { Id { number } }
 
 fn numbers(ids: [Id]) -> List<Int> { ids.map(each => each.number) }
@@ -218,12 +231,25 @@ fn compare_rows(rows: [undotree.Row], model: Model) {
   }
 }
 
+fn compare_drawing(tree: UndoTree<Text>, model: Model) {
+  picture = model.picture(model.kept[0], "", false)
+  expect tree.rows().map(row => row.id.number) == picture.map(((state, _)) => state)
+  lines = picture.map(((state, margin)) => {
+    circle = if state == model.current() { "●" } else { "○" }
+    names = model.names_on([state]).map(name => " [{name}]").join("")
+    "{margin}{circle} #{state} {content(state)}{names}"
+  })
+
+  expect tree.draw(state => state) == lines.join("\n")
+}
+
 fn run(steps: [Step]) {
   var tree = UndoTree<Text>.new(content(0)), model = Model {}
   for step in steps {
     take_step(edit tree, edit model, step)
     compare(tree, model)
     compare_rows(tree.rows(), model)
+    compare_drawing(tree, model)
   }
 }
 
