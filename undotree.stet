@@ -49,6 +49,7 @@ pub type UndoTree<T: Owned> {
   states: SortedMap<Id, T>,
   shape: Shape,
   marks: Map<Text, Id> = Map(),
+  marks_peak: Size = 0,  // The most that a removal has found in `marks` since it was last shrunk.
   pub readonly current: Id,
 }
   claim @states.is_valid()
@@ -292,7 +293,16 @@ pub fn UndoTree.remove_bookmark(edit self, name: Str) -> ignorable Id? {
   claim result == (old self).bookmark(name) and @bookmark(name) is none
   claim @differs_only_in_bookmark(old self, name)
 
-  @marks.swap_remove(name)
+  @marks_peak = max(@marks_peak, @marks.size)
+  removed = @marks.swap_remove(name)
+
+  // Shrinking visits every bookmark, so it waits until enough have gone to pay for that.
+  if @marks.size < @marks_peak / 2 {
+    @marks.shrink_to_fit()
+    @marks_peak = @marks.size
+  }
+
+  removed
 }
 
 // Returns the id that has this name.
