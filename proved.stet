@@ -27,6 +27,82 @@ pub fn step_through(edit tree: UndoTree<Text>) -> List<Id> {
   visited
 }
 
+// `undo_path` lists just the states that repeated undos reach.
+pub fn undo_all(edit tree: UndoTree<Text>) -> List<Id> {
+  claim result == (old tree).undo_path() and tree.current == tree.root()
+
+  var visited = List<Id>()
+  while tree.undo() {
+    invariant tree.has_same_history(old tree)
+    invariant visited + (old tree).undos_from(tree.current)
+      == (old tree).undos_from(old tree.current)
+    decreases tree.current.number
+
+    visited.push(tree.current)
+  }
+
+  visited
+}
+
+// `redo_path` lists just the states that repeated redos reach.
+pub fn redo_all(edit tree: UndoTree<Text>) -> List<Id> {
+  claim result == (old tree).redo_path()
+
+  var visited = List<Id>()
+  while tree.redo() {
+    invariant every id: Id { tree.redo_from(id) == (old tree).redo_from(id) }
+    invariant visited + (old tree).redos_from(tree.current)
+      == (old tree).redos_from(old tree.current)
+    decreases Int.max_value() - tree.current.number
+
+    visited.push(tree.current)
+  }
+
+  visited
+}
+
+// Tidying up never takes away an undo or a redo, or changes where one leads.
+pub fn tidy_up(edit tree: UndoTree<Text>) {
+  claim tree.undo_path() == (old tree).undo_path()
+  claim tree.redo_path() == (old tree).redo_path()
+
+  tree.prune_abandoned()
+  proof keeps_undos(old tree, tree, tree.current)
+  proof keeps_redos(old tree, tree, tree.current)
+}
+
+proof fn keeps_undos(before: UndoTree<Text>, after: UndoTree<Text>, start: Id) {
+  require every id: Id {
+    if after.has(id) { after.parent(id) == before.parent(id) }
+  }
+
+  require after.has(start)
+  claim after.undos_from(start) == before.undos_from(start)
+  decreases max(start.number, 0)
+
+  if after.parent(start) is some(parent) { keeps_undos(before, after, parent) }
+}
+
+proof fn keeps_redos(before: UndoTree<Text>, after: UndoTree<Text>, start: Id) {
+  require every id: Id {
+    if after.has(id) { after.parent(id) == before.parent(id) }
+  }
+
+  require every id: Id {
+    if before.redo_from(id) is some(child) and after.has(id) and after.has(child) {
+      after.redo_from(id) == child
+    }
+  }
+
+  require after.has(start) and every id in before.redos_from(start) { after.has(id) }
+  claim after.redos_from(start) == before.redos_from(start)
+  decreases before.redos_from(start).size
+
+  prove after.redo_from(start) == before.redo_from(start)
+
+  if before.redo_from(start) is some(child) { keeps_redos(before, after, child) }
+}
+
 pub type Call =
   | record(Text)
   | undo

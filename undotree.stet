@@ -145,7 +145,7 @@ pub fn UndoTree.can_redo(self) -> Bool {
 pub fn UndoTree.undo(edit self) -> ignorable Bool {
   claim result == (old self).can_undo()
   claim if result { (old self).parent(old @current) == @current } else { identical(self, old self) }
-  claim if result { @shape.redo(@current) == old @current }
+  claim if result { @redo_from(@current) == old @current }
   claim @has_same_history(old self)
 
   parent = @parent(@current) else return false
@@ -159,7 +159,8 @@ pub fn UndoTree.undo(edit self) -> ignorable Bool {
 pub fn UndoTree.redo(edit self) -> ignorable Bool {
   claim result == (old self).can_redo()
   claim if result { @parent(@current) == old @current } else { identical(self, old self) }
-  claim @has_same_history(old self)
+  claim if result { @redo_from(old @current) == @current }
+  claim @has_same_history(old self) and identical(@shape, old @shape)
 
   @current = @shape.redo(@current) else return false
   true
@@ -167,8 +168,11 @@ pub fn UndoTree.redo(edit self) -> ignorable Bool {
 
 // Returns the states that repeated undos would reach, nearest first.
 pub fn UndoTree.undo_path(self) -> List<Id> {
+  claim result == @undos_from(@current)
+
   var path = List<Id>(), at = @current
   while @parent(at) is some(parent) {
+    invariant path + @undos_from(at) == @undos_from(@current)
     decreases at.number
 
     path.push(parent)
@@ -181,9 +185,11 @@ pub fn UndoTree.undo_path(self) -> List<Id> {
 // Returns the states that repeated redos would reach, nearest first.
 pub fn UndoTree.redo_path(self) -> List<Id> {
   claim every id in result { @has(id) }
+  claim result == @redos_from(@current)
 
   var path = List<Id>(), at = @current
   while @shape.redo(at) is some(child) {
+    invariant path + @redos_from(at) == @redos_from(@current)
     decreases @shape.next_number - at.number
 
     path.push(child)
@@ -369,10 +375,10 @@ pub fn UndoTree.prune_outside(edit self, top: Id) -> ignorable List<Pruned<T>>
 // Removes each state that's neither on the way to the current state or a bookmark, nor on the redo
 // path. Returns those states, oldest first. It's never refused.
 pub fn UndoTree.prune_abandoned(edit self) -> ignorable List<Pruned<T>> {
-  claim @is_pruned_from(old self, result)
+  claim @is_pruned_from(old self, result) and @root() == (old self).root()
   claim every id: Id {
     @has(id) == any tip: Id {
-      ((old self).is_protected(tip) or (old self).redo_path().has(tip))
+      ((old self).is_protected(tip) or (old self).redos_from(old @current).has(tip))
         and (old self).is_within(tip, id)
     }
   }
@@ -492,6 +498,27 @@ pub spec fn UndoTree.has_issued(self, id: Id) -> Bool { id.number < @shape.next_
 // Whether `id` is `top` or descends from it.
 pub spec fn UndoTree.is_within(self, id: Id, top: Id) -> Bool { @shape.is_within(id, top) }
 
+// The child that redo would move to, if this were the current state.
+pub spec fn UndoTree.redo_from(self, id: Id) -> Id? {
+  claim if result is some(child) { @parent(child) == id } else { @children(id).is_empty() }
+
+  @shape.redo(id)
+}
+
+// The states that repeated undos would reach from this one, nearest first.
+pub spec fn UndoTree.undos_from(self, id: Id) -> [Id] {
+  decreases max(id.number, 0)
+
+  if @parent(id) is some(parent) { [parent] + @undos_from(parent) } else { [] }
+}
+
+// The states that repeated redos would reach from this one, nearest first.
+pub spec fn UndoTree.redos_from(self, id: Id) -> [Id] {
+  decreases max(@shape.next_number - id.number, 0)
+
+  if @redo_from(id) is some(child) { [child] + @redos_from(child) } else { [] }
+}
+
 // Whether a state is the current one or has a bookmark.
 pub spec fn UndoTree.is_protected(self, id: Id) -> Bool {
   id == @current or any _, marked in @marks { marked == id }
@@ -509,8 +536,8 @@ pub spec fn UndoTree.is_pruned_from(self, before: UndoTree<T>, pruned: [Pruned<T
       if @has(id) and id != @root() { @parent(id) == before.parent(id) }
     })
     and (every id: Id {
-      if before.shape.redo(id) is some(child) and @has(id) and @has(child) {
-        @shape.redo(id) == child
+      if before.redo_from(id) is some(child) and @has(id) and @has(child) {
+        @redo_from(id) == child
       }
     })
     and (every each in pruned { identical(before.get(each.id), some(each.state)) })
