@@ -151,7 +151,45 @@ pub fn make_calls(edit tree: UndoTree<Text>, calls: [Call], id: Id, name: Text) 
   }
 }
 
+// Redo follows the branch last visited. Start in one branch, and make any calls that stay out of
+// its sibling's. For as long as the first survives, redo doesn't take the sibling.
+pub fn redo_after_calls(
+  edit tree: UndoTree<Text>,
+  calls: [Call],
+  visited: Id,
+  sibling: Id,
+) -> Bool {
+  proved require tree.are_siblings(visited, sibling) and tree.holds_current(visited)
+  proved require not tree.holds_current(sibling)
+  claim result
+
+  for call in calls {
+    invariant tree.has_issued(visited) and tree.has_issued(sibling)
+    invariant if tree.has(visited) and tree.has(sibling) {
+      tree.are_siblings(visited, sibling) and tree.was_visited_after(visited, sibling)
+    }
+
+    make_call(edit tree, call) catch _ {}
+    if tree.branch(sibling).has(tree.current) { return true }
+  }
+
+  not (tree.has(visited) and tree.redo() and tree.current == sibling)
+}
+
 fn make_call(edit tree: UndoTree<Text>, call: Call) {
+  claim tree.keeps_visit_order(old tree)
+  claim every id: Id {
+    if (old tree).has_issued(id) {
+      tree.has_issued(id) and ((old tree).has(id) or not tree.has(id))
+    }
+  }
+
+  claim every a: Id {
+    every b: Id {
+      if (old tree).are_siblings(a, b) and tree.has(a) and tree.has(b) { tree.are_siblings(a, b) }
+    }
+  }
+
   match call {
     :record(state) => _ = tree.record(state)
     :undo => _ = tree.undo()

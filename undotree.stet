@@ -57,6 +57,8 @@ pub type UndoTree<T: Owned> {
   // The current state and the bookmarked ones always exist.
   claim @shape.has(@current)
   claim every _, id in @marks { @shape.has(id) }
+  // A branch only overtakes a sibling by being visited.
+  claim every method { @keeps_visit_order(old self) }
 
 // Starts a history whose only state is `initial`.
 pub fn UndoTree.new(take initial: T) -> UndoTree<T> {
@@ -111,6 +113,8 @@ pub fn UndoTree.children(self, id: Id) -> [Id] {
 // Returns a state and all that descends from it, oldest first, which is what `prune` would remove.
 // The list is empty for an unknown id.
 pub fn UndoTree.branch(self, top: Id) -> List<Id> {
+  claim every id: Id { result.has(id) == (@has(top) and @is_within(id, top)) }
+
   if @has(top) { selections.branch(@shape, top).keys().sorted() } else { [] }
 }
 
@@ -130,6 +134,12 @@ pub fn UndoTree.record(edit self, take state: T) -> ignorable Id {
   id = @shape.add(@current)
   _ = @states.put(id, state)
   @current = id
+  prove every top: Id {
+    if (old self).has(top) { @holds_current(top) == (old self).holds_current(top) }
+  } by {
+    (old @shape).is_within_both(@shape, old @current, top)
+  }
+
   id
 }
 
@@ -151,6 +161,7 @@ pub fn UndoTree.undo(edit self) -> ignorable Bool {
   parent = @parent(@current) else return false
   @shape.leave(@current)
   @current = parent
+  proof @has_moved_in_order(old self)
   true
 }
 
@@ -160,6 +171,10 @@ pub fn UndoTree.redo(edit self) -> ignorable Bool {
   claim result == (old self).can_redo()
   claim if result { @parent(@current) == old @current } else { identical(self, old self) }
   claim if result { @redo_from(old @current) == @current }
+  claim every other: Id {
+    if @are_siblings(@current, other) and result { (old self).was_visited_after(@current, other) }
+  }
+
   claim @has_same_history(old self) and identical(@shape, old @shape)
 
   @current = @shape.redo(@current) else return false
@@ -411,6 +426,14 @@ fn UndoTree.remove(edit self, doomed: Set<Id>, root: Id) -> List<Pruned<T>> {
   claim every id: Id { @has(id) == ((old self).has(id) and not doomed.has(id)) }
 
   @shape.remove(doomed, root)
+  prove every top: Id {
+    if @shape.has(top) {
+      @shape.is_within(@current, top) == (old self).holds_current(top)
+    }
+  } by {
+    @shape.is_within_both(old @shape, @current, top)
+  }
+
   take_states(edit @states, doomed.keys().sorted())
 }
 
@@ -477,13 +500,22 @@ fn UndoTree.move_to(edit self, id: Id) {
   require @has(id)
   claim @current == id and @has_same_history(old self)
 
-  for branch in routes.between(@shape, @current, id).up {
-    invariant @shape.has_same_links(old @shape)
+  up = routes.between(@shape, @current, id).up
+  for done, branch in up {
+    invariant @shape.has_same_links(old @shape) and @shape.visits >= old @shape.visits
+    invariant every top: Id {
+      if up[..done].has(top) {
+        @shape.last_visit(top) > old @shape.visits
+      } else {
+        @shape.last_visit(top) == (old @shape).last_visit(top)
+      }
+    }
 
     @shape.leave(branch)
   }
 
   @current = id
+  proof @has_moved_in_order(old self)
 }
 
 fn UndoTree.check_known(self, id: Id) fails UnknownId {
@@ -497,6 +529,58 @@ pub spec fn UndoTree.has_issued(self, id: Id) -> Bool { id.number < @shape.next_
 
 // Whether `id` is `top` or descends from it.
 pub spec fn UndoTree.is_within(self, id: Id, top: Id) -> Bool { @shape.is_within(id, top) }
+
+// Whether the current state is in the branch that begins at `top`.
+pub spec fn UndoTree.holds_current(self, top: Id) -> Bool { @is_within(@current, top) }
+
+pub spec fn UndoTree.are_siblings(self, a: Id, b: Id) -> Bool {
+  a != b and @parent(a) is not none and @parent(a) == @parent(b)
+}
+
+// Whether, of two siblings, the branch that held the current state more recently is `a`'s.
+pub spec fn UndoTree.was_visited_after(self, a: Id, b: Id) -> Bool {
+  not @holds_current(b) and (@holds_current(a) or @shape.last_visit(a) > @shape.last_visit(b))
+}
+
+// Whether every two siblings are in the same order of visits as before, unless the current state
+// is now in one of their branches.
+pub spec fn UndoTree.keeps_visit_order(self, before: UndoTree<T>) -> Bool {
+  every a: Id {
+    every b: Id {
+      if @are_siblings(a, b) and not @holds_current(a) and not @holds_current(b) {
+        @was_visited_after(a, b) == before.was_visited_after(a, b)
+      }
+    }
+  }
+}
+
+// A move keeps that order if it gives a new rank to just the branches that it leaves.
+proof fn UndoTree.has_moved_in_order(self, before: UndoTree<T>) {
+  require @shape.has_same_links(before.shape)
+  require every top: Id {
+    if before.holds_current(top) and not before.is_within(@current, top) {
+      @shape.last_visit(top) > before.shape.visits
+    } else {
+      @shape.last_visit(top) == before.shape.last_visit(top)
+    }
+  }
+
+  claim @keeps_visit_order(before)
+
+  prove every top: Id {
+    if @has(top) { @holds_current(top) == before.is_within(@current, top) }
+  } by {
+    @shape.is_within_both(before.shape, @current, top)
+  }
+
+  prove every a: Id {
+    every b: Id {
+      if before.are_siblings(a, b) { not (before.holds_current(a) and before.holds_current(b)) }
+    }
+  } by {
+    before.shape.siblings_are_apart(before.current, a, b)
+  }
+}
 
 // The child that redo would move to, if this were the current state.
 pub spec fn UndoTree.redo_from(self, id: Id) -> Id? {

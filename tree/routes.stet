@@ -14,6 +14,12 @@ pub fn between(shape: Shape, start: Id, end: Id) -> Route {
   claim is_climb(shape, start, result.up, result.ancestor)
   claim is_climb(shape, end, result.down.reversed(), result.ancestor)
   claim is_nearest_ancestor(shape, result.ancestor, start, end)
+
+  // It climbs out of just the branches that hold the start and not the end.
+  claim every id: Id {
+    result.up.has(id) == (shape.is_within(start, id) and not shape.is_within(end, id))
+  }
+
   claim terminates
 
   var from_start = start, from_end = end, up = List<Id>(), down = List<Id>()
@@ -25,6 +31,11 @@ pub fn between(shape: Shape, start: Id, end: Id) -> Route {
         == (shape.is_within(from_start, id) and shape.is_within(from_end, id))
     }
 
+    invariant every id: Id {
+      shape.is_within(start, id) == (up.has(id) or shape.is_within(from_start, id))
+    }
+
+    invariant every id in up { id > from_start }
     decreases from_start.number + from_end.number
 
     // The newer of the two can't be an ancestor of the other, so that one has to climb.

@@ -22,7 +22,7 @@ pub type Shape {
   pub readonly nodes: Map<Id, Node>,
   pub readonly root: Id,
   pub readonly next_number: Int,
-  visits: Int = 0,  // The clock for each node's `last_visit`.
+  pub readonly visits: Int = 0,  // The clock for each node's `last_visit`.
   removed_since_shrink: Int = 0,
 }
   claim @nodes.has(@root)
@@ -38,6 +38,18 @@ pub type Shape {
     every child in node.children { @nodes.get(child) is some(below) and below.parent == id }
   }
   claim every _, node in @nodes { node.has_valid_redo() }
+  // No two branches have the same rank, and redo leads to the child with the highest.
+  claim every _, node in @nodes { node.last_visit <= @visits }
+  claim every a: Id {
+    every b: Id {
+      if @nodes.has(a) and @nodes.has(b) and a != b { rank(@nodes, a) != rank(@nodes, b) }
+    }
+  }
+  claim every _, node in @nodes {
+    if node.parent is some(parent) and @nodes.get(parent)?.redo is some(chosen) {
+      node.last_visit <= rank(@nodes, chosen)
+    }
+  }
 
 pub fn Shape.new() -> Shape {
   root = Id { number: 0 }
@@ -57,6 +69,7 @@ pub fn Shape.add(edit self, parent: Id) -> Id {
   claim @parent(result) == parent and @root == old @root
   claim every id: Id { @has(id) == (id == result or (old self).has(id)) }
   claim every id: Id { id == result or @parent(id) == (old self).parent(id) }
+  claim every id: Id { id == result or @last_visit(id) == (old self).last_visit(id) }
 
   id = Id { number: @next_number }
   @next_number += 1
@@ -75,6 +88,10 @@ pub fn Shape.leave(edit self, branch: Id) {
   claim @has_same_links(old self)
   claim every id: Id {
     @redo(id) == if @parent(branch) == id { some(branch) } else { (old self).redo(id) }
+  }
+
+  claim @visits > old @visits and every id: Id {
+    @last_visit(id) == if id == branch { @visits } else { (old self).last_visit(id) }
   }
 
   parent = @parent(branch) else panic("the root is never left")
@@ -96,8 +113,13 @@ pub fn Shape.remove(edit self, doomed: Set<Id>, root: Id) {
     if (old self).redo(id) is some(child) and @has(id) and @has(child) { @redo(id) == child }
   }
 
+  claim every id: Id {
+    if @has(id) { @last_visit(id) == (old self).last_visit(id) }
+  }
+
   parents = surviving_parents(@nodes, doomed)
   remove_nodes(edit @nodes, doomed)
+  spec survivors = @nodes
   forget_children(edit @nodes, parents, doomed)
 
   // Every child that's still listed has survived, so the new root is nobody's child.
@@ -107,6 +129,25 @@ pub fn Shape.remove(edit self, doomed: Set<Id>, root: Id) {
 
   @nodes[root].parent = none
   @root = root
+  prove every id: Id {
+    if @nodes.has(id) {
+      rank(@nodes, id) == rank(old @nodes, id) and rank(survivors, id) == rank(old @nodes, id)
+    }
+  }
+
+  prove every id, node in @nodes {
+    if node.parent is some(parent) {
+      (old self).parent(id) == parent
+        and @nodes.get(parent) is some(above)
+        and above.children.has(id)
+    }
+  }
+
+  prove every id, node in @nodes {
+    if node.redo is some(chosen) {
+      @nodes.has(chosen) and ((old self).redo(id) == chosen or node.redoes_last_visit(survivors))
+    }
+  }
 
   // Shrinking visits every node, so it waits until enough have gone to pay for that.
   @removed_since_shrink += doomed.size
@@ -149,7 +190,7 @@ fn forget_children(edit nodes: Map<Id, Node>, parents: Set<Id>, doomed: Set<Id>)
   claim every id: Id { nodes.has(id) == (old nodes).has(id) }
   claim every id, node in nodes {
     if parents.has(id) {
-      node.has_forgotten((old nodes)[id], doomed)
+      node.has_forgotten((old nodes)[id], doomed, old nodes)
     } else {
       node == (old nodes)[id]
     }
@@ -159,7 +200,7 @@ fn forget_children(edit nodes: Map<Id, Node>, parents: Set<Id>, doomed: Set<Id>)
     invariant every id: Id { nodes.has(id) == (old nodes).has(id) }
     invariant every id, node in nodes {
       if parents.has(id) and not _rest.has(id) {
-        node.has_forgotten((old nodes)[id], doomed)
+        node.has_forgotten((old nodes)[id], doomed, old nodes)
       } else {
         node == (old nodes)[id]
       }
@@ -177,17 +218,35 @@ fn forget_children(edit nodes: Map<Id, Node>, parents: Set<Id>, doomed: Set<Id>)
 }
 
 // Whether this node is `before` without its doomed children.
-spec fn Node.has_forgotten(self, before: Node, doomed: Set<Id>) -> Bool {
-  keeps_redo = if before.redo is some(child) and @children.has(child) {
+spec fn Node.has_forgotten(self, before: Node, doomed: Set<Id>, nodes: Map<Id, Node>) -> Bool {
+  is_redo_mended = if before.redo is some(child) and @children.has(child) {
     @redo == child
+  } else {
+    @redoes_last_visit(nodes)
+  }
+
+  @parent == before.parent
+    and @last_visit == before.last_visit
+    and @has_valid_redo()
+    and is_redo_mended
+    and every id: Id {
+      @children.has(id) == (before.children.has(id) and not doomed.has(id))
+    }
+}
+
+// Whether no child ranks above the one that redo leads to.
+spec fn Node.redoes_last_visit(self, nodes: Map<Id, Node>) -> Bool {
+  if @redo is some(chosen) {
+    every child in @children { rank(nodes, child) <= rank(nodes, chosen) }
   } else {
     true
   }
-
-  @parent == before.parent and @has_valid_redo() and keeps_redo and every id: Id {
-    @children.has(id) == (before.children.has(id) and not doomed.has(id))
-  }
 }
+
+spec fn rank(nodes: Map<Id, Node>, id: Id) -> Int { nodes.get(id)?.last_visit else 0 }
+
+// When this branch was last left, or if it never has been, when it was made.
+pub spec fn Shape.last_visit(self, id: Id) -> Int { rank(@nodes, id) }
 
 // Whether redo leads to one of the children, if there are any.
 spec fn Node.has_valid_redo(self) -> Bool {
@@ -216,6 +275,29 @@ pub proof fn Shape.is_within_root(self, id: Id) {
   decreases max(id.number, 0)
 
   if @parent(id) is some(parent) { @is_within_root(parent) }
+}
+
+// No state is in the branches of two siblings.
+pub proof fn Shape.siblings_are_apart(self, id: Id, a: Id, b: Id) {
+  claim if @parent(a) == @parent(b) and @has(id) and @is_within(id, a) and @is_within(id, b) {
+    a == b
+  }
+
+  decreases max(id.number, 0)
+
+  if @parent(id) is some(parent) { @siblings_are_apart(parent, a, b) }
+}
+
+// Two of this shape's states are related in the same way in any shape that has all of its links.
+pub proof fn Shape.is_within_both(self, other: Shape, id: Id, top: Id) {
+  require every child: Id {
+    if @parent(child) is some(parent) { other.parent(child) == parent }
+  }
+
+  claim if @has(id) and @has(top) { @is_within(id, top) == other.is_within(id, top) }
+  decreases max(id.number, 0)
+
+  if @parent(id) is some(parent) { @is_within_both(other, parent, top) }
 }
 
 // Whether two shapes have the same ids and parents, and differ at most in where redo leads.
