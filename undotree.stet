@@ -106,6 +106,7 @@ pub fn UndoTree.parent(self, id: Id) -> Id? { @shape.parent(id) }
 pub fn UndoTree.children(self, id: Id) -> [Id] {
   from self
   claim every child: Id { result.has(child) == (@parent(child) == id) }
+  claim is_ascending(result)
 
   if @shape.nodes.get(id) is some(node) { node.children } else { [] }
 }
@@ -650,8 +651,4 @@ pub spec fn UndoTree.differs_only_in_bookmark(self, other: UndoTree<T>, name: St
 }
 
 // Whether these ids are in the order that they were made, with none repeated.
-pub spec fn is_ascending(ids: [Id]) -> Bool {
-  every j in 0..ids.size {
-    every i in 0..j { ids[i] < ids[j] }
-  }
-}
+pub spec fn is_ascending(ids: [Id]) -> Bool { shape.is_ascending(ids) }

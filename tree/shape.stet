@@ -37,6 +37,7 @@ pub type Shape {
   claim every id, node in @nodes {
     every child in node.children { @nodes.get(child) is some(below) and below.parent == id }
   }
+  claim every _, node in @nodes { is_ascending(node.children) }
   claim every _, node in @nodes { node.has_valid_redo() }
   // No two branches have the same rank, and redo leads to the child with the highest.
   claim every _, node in @nodes { node.last_visit <= @visits }
@@ -206,7 +207,7 @@ fn forget_children(edit nodes: Map<Id, Node>, parents: Set<Id>, doomed: Set<Id>)
       }
     }
 
-    children = nodes[parent].children.filter(child => not doomed.has(child))
+    children = without(nodes[parent].children, doomed)
     redo = if nodes[parent].redo is some(child) and children.has(child) {
       some(child)
     } else {
@@ -215,6 +216,13 @@ fn forget_children(edit nodes: Map<Id, Node>, parents: Set<Id>, doomed: Set<Id>)
 
     nodes[parent] = Node { ..nodes[parent], redo, children }
   }
+}
+
+fn without(ids: [Id], doomed: Set<Id>) -> List<Id> {
+  claim every id: Id { result.has(id) == (ids.has(id) and not doomed.has(id)) }
+  claim if is_ascending(ids) { is_ascending(result) }
+
+  ids.filter(id => not doomed.has(id))
 }
 
 // Whether this node is `before` without its doomed children.
@@ -228,6 +236,7 @@ spec fn Node.has_forgotten(self, before: Node, doomed: Set<Id>, nodes: Map<Id, N
   @parent == before.parent
     and @last_visit == before.last_visit
     and @has_valid_redo()
+    and (is_ascending(@children) or not is_ascending(before.children))
     and is_redo_mended
     and every id: Id {
       @children.has(id) == (before.children.has(id) and not doomed.has(id))
@@ -304,5 +313,14 @@ pub proof fn Shape.is_within_both(self, other: Shape, id: Id, top: Id) {
 pub spec fn Shape.has_same_links(self, other: Shape) -> Bool {
   @root == other.root and @next_number == other.next_number and every id: Id {
     @has(id) == other.has(id) and @parent(id) == other.parent(id)
+  }
+}
+
+// Whether these ids are in the order that they were made, with none repeated.
+pub spec fn is_ascending(ids: [Id]) -> Bool {
+  opaque
+
+  every j in 0..ids.size {
+    every i in 0..j { ids[i] < ids[j] }
   }
 }
