@@ -475,6 +475,9 @@ fn take_states<T: Owned>(edit states: SortedMap<Id, T>, ids: [Id]) -> List<Prune
 // side branches, oldest first, and then by its largest branch, which stays in its lane. Of several
 // that are as large, that's the newest.
 pub fn UndoTree.rows(self) -> List<Row> {
+  claim every id: Id { result.count(row => row.id == id) == Int(@has(id)) }
+  claim every row in result { @has(row.id) and row.lane >= 0 }
+
   var names = Map<Id, List<Text>>()
   for mark in @bookmarks() { names.get_or_insert(mark.id, []).push(mark.name) }
 
