@@ -1,4 +1,6 @@
 // Laws about several calls. This file is only here for its proofs, and users can't import it.
+import sorted
+import ./tree/shape
 import ./undotree { Id, UndoTree, is_ascending }
 
 // Redo straight after undo returns to the same place.
@@ -177,6 +179,10 @@ pub fn redo_after_calls(
 }
 
 fn make_call(edit tree: UndoTree<Text>, call: Call) {
+  // Only a full counter can stop a call: after 2^63 edits and moves, or at 2^48 states.
+  claim never panics except [shape.one_more, sorted.SortedMap.count_one_more]
+  claim terminates
+
   claim tree.keeps_visit_order(old tree)
   claim every id: Id {
     if (old tree).has_issued(id) {
@@ -205,4 +211,23 @@ fn make_call(edit tree: UndoTree<Text>, call: Call) {
     :prune_outside(id) => _ = tree.prune_outside(id)
     :prune_abandoned => _ = tree.prune_abandoned()
   }
+}
+
+// No call that only reads a tree can panic or run forever, whatever the tree and the arguments.
+pub fn make_queries(tree: UndoTree<Text>, id: Id, other: Id, name: Text) {
+  claim never panics
+  claim terminates
+
+  _ = (tree.state(), tree.get(id), tree.has(id), tree.size())
+  _ = (tree.root(), tree.newest(), tree.ids(), tree.parent(id), tree.children(id), tree.branch(id))
+  _ = (tree.can_undo(), tree.can_redo(), tree.undo_path(), tree.redo_path())
+  _ = (tree.bookmark(name), tree.bookmarks(), tree.rows(), tree.draw(state => state))
+  _ = tree.route(id, other)
+}
+
+pub fn start(initial: Text) -> UndoTree<Text> {
+  claim never panics except [sorted.SortedMap.count_one_more]
+  claim terminates
+
+  UndoTree<Text>.new(initial)
 }

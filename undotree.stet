@@ -3,6 +3,12 @@
 
 pub module
 
+// These cover the package's own code. proved.stet also rules out its calls of `panic`, and covers
+// the libraries that it uses. This module is generic, so a guard here that needs a claim would stop
+// a user's release. Write `proved require` or `else panic`, and not `require` or `else never`.
+must only panic explicitly
+must terminate
+
 import sorted { SortedMap }
 import ./tree/layout
 import ./tree/routes
@@ -88,7 +94,11 @@ pub fn UndoTree.has(self, id: Id) -> Bool {
 }
 
 // Returns the number of states.
-pub fn UndoTree.size(self) -> Size { @states.size }
+pub fn UndoTree.size(self) -> Size {
+  claim result == @ids().size
+
+  @states.size
+}
 
 // Returns the oldest state, from which all the others descend.
 pub fn UndoTree.root(self) -> Id {
@@ -185,6 +195,7 @@ pub fn UndoTree.redo(edit self) -> ignorable Bool {
 // Returns the states that repeated undos would reach, nearest first.
 pub fn UndoTree.undo_path(self) -> List<Id> {
   claim result == @undos_from(@current)
+  claim terminates
 
   var path = List<Id>(), at = @current
   while @parent(at) is some(parent) {
@@ -202,6 +213,7 @@ pub fn UndoTree.undo_path(self) -> List<Id> {
 pub fn UndoTree.redo_path(self) -> List<Id> {
   claim every id in result { @has(id) }
   claim result == @redos_from(@current)
+  claim terminates
 
   var path = List<Id>(), at = @current
   while @shape.redo(at) is some(child) {
@@ -219,6 +231,13 @@ pub fn UndoTree.redo_path(self) -> List<Id> {
 pub fn UndoTree.ids(self) -> List<Id> {
   claim every id: Id { result.has(id) == @has(id) }
   claim is_ascending(result)
+
+  // Without these steps the proof is slow, and is lost for some types of state.
+  proof @states.is_ascending_when_valid()
+  spec entries = @states.entries()
+  prove every j in 0..entries.size {
+    every i in 0..j { entries[i].key < entries[j].key }
+  }
 
   @states.keys()
 }
@@ -439,7 +458,8 @@ fn UndoTree.remove(edit self, doomed: Set<Id>, root: Id) -> List<Pruned<T>> {
 }
 
 fn take_states<T: Owned>(edit states: SortedMap<Id, T>, ids: [Id]) -> List<Pruned<T>> {
-  proved require states.is_valid()
+  proved require states.is_valid() and ids.all_distinct(id => id)
+  proved require every id in ids { states.has(id) }
   claim states.is_valid() and result.size == ids.size
   claim every at, each in result {
     each.id == ids[at] and identical((old states).get(each.id), some(each.state))
@@ -492,16 +512,17 @@ pub fn UndoTree.rows(self) -> List<Row> {
 // Draws `rows()` as text, with a line for each state and no line break at the end. The current
 // state has a filled circle, and bookmarks are in brackets.
 pub fn UndoTree.draw<T: Owned, E>(self, label: fn(T) -> Text fails E) -> Text fails E {
-  lines = @rows().map(row => {
+  var lines = List<Text>()
+  for row in @rows() {
     state = @get(row.id) else panic("every row has a state")
-    layout.line(row, label(state), row.id == @current)
-  })
+    lines.push(layout.line(row, label(state), row.id == @current))
+  }
 
   lines.join("\n")
 }
 
 fn UndoTree.move_to(edit self, id: Id) {
-  require @has(id)
+  proved require @has(id)
   claim @current == id and @has_same_history(old self)
 
   up = routes.between(@shape, @current, id).up

@@ -140,6 +140,8 @@ fn branch_sizes(shape: Shape, ids: [Id]) -> Map<Id, Int> {
 
 // Returns a row as a line of text, with no line break in it or after it.
 pub fn line(row: Row, label: Str, is_current: Bool) -> Text {
+  proved require row.lane >= 0
+
   var text = if row.starts_side_branch {
     "│ ".repeat(row.lane - 1) + "├─"
   } else {

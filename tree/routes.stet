@@ -10,7 +10,7 @@ pub data Route {
 }
 
 pub fn between(shape: Shape, start: Id, end: Id) -> Route {
-  require shape.has(start) and shape.has(end)
+  proved require shape.has(start) and shape.has(end)
   claim is_climb(shape, start, result.up, result.ancestor)
   claim is_climb(shape, end, result.down.reversed(), result.ancestor)
   claim is_nearest_ancestor(shape, result.ancestor, start, end)
@@ -41,10 +41,10 @@ pub fn between(shape: Shape, start: Id, end: Id) -> Route {
     // The newer of the two can't be an ancestor of the other, so that one has to climb.
     if from_start > from_end {
       up.push(from_start)
-      from_start = shape.parent(from_start) else panic("only the oldest state has no parent")
+      from_start = shape.parent(from_start) else never
     } else {
       down.push(from_end)
-      from_end = shape.parent(from_end) else panic("only the oldest state has no parent")
+      from_end = shape.parent(from_end) else never
     }
   }
 

@@ -52,6 +52,8 @@ fn add_with_ancestors(shape: Shape, edit kept: Set<Id>, tip: Id) {
     kept.has(id) == ((old kept).has(id) or shape.is_within(tip, id))
   }
 
+  claim terminates
+
   var at = tip
   while not kept.has(at) {
     invariant every id: Id {
@@ -87,6 +89,7 @@ fn branch_except(shape: Shape, top: Id, spared: Id?) -> Set<Id> {
   require shape.has(top)
   proved require is_selected(shape, top, spared, top)
   claim every id: Id { result.has(id) == is_selected(shape, top, spared, id) }
+  claim terminates
 
   // The set keeps the order of insertion, so it's also the queue of states to look below.
   var found = Set.of([top]), done = 0
@@ -99,6 +102,9 @@ fn branch_except(shape: Shape, top: Id, spared: Id?) -> Set<Id> {
       }
     }
 
+    decreases shape.nodes.size - done
+
+    proof pigeonhole(found.keys(), id => id, shape.nodes.keys())
     found.extend(shape.nodes[found.key_at(done)].children.filter(child => spared != child))
     done += 1
   }

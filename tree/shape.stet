@@ -39,6 +39,8 @@ pub type Shape {
   }
   claim every _, node in @nodes { is_ascending(node.children) }
   claim every _, node in @nodes { node.has_valid_redo() }
+  // The table is shrunk before more nodes have left it than remain.
+  claim 0 <= @removed_since_shrink <= @nodes.size
   // No two branches have the same rank, and redo leads to the child with the highest.
   claim every _, node in @nodes { node.last_visit <= @visits }
   claim every a: Id {
@@ -65,7 +67,7 @@ pub fn Shape.redo(self, id: Id) -> Id? { (try @nodes.get(id)).redo }
 
 // Adds a child to `parent`, and returns its id.
 pub fn Shape.add(edit self, parent: Id) -> Id {
-  require @has(parent)
+  proved require @has(parent)
   claim result.number == old @next_number and @next_number == result.number + 1
   claim @parent(result) == parent and @root == old @root
   claim every id: Id { @has(id) == (id == result or (old self).has(id)) }
@@ -73,11 +75,11 @@ pub fn Shape.add(edit self, parent: Id) -> Id {
   claim every id: Id { id == result or @last_visit(id) == (old self).last_visit(id) }
 
   id = Id { number: @next_number }
-  @next_number += 1
+  @next_number = one_more(@next_number)
   edit above = @nodes[parent]
   above.children.push(id)
   above.redo = id
-  @visits += 1
+  @visits = one_more(@visits)
   @nodes[id] = Node { parent, last_visit: @visits }
   id
 }
@@ -85,7 +87,7 @@ pub fn Shape.add(edit self, parent: Id) -> Id {
 // Notes that the caller has climbed out of this branch, so that redo leads back into it. Nothing
 // needs noting on the way down, since the only way back to a parent is to climb to it.
 pub fn Shape.leave(edit self, branch: Id) {
-  require @parent(branch) is not none
+  proved require @parent(branch) is not none
   claim @has_same_links(old self)
   claim every id: Id {
     @redo(id) == if @parent(branch) == id { some(branch) } else { (old self).redo(id) }
@@ -95,10 +97,15 @@ pub fn Shape.leave(edit self, branch: Id) {
     @last_visit(id) == if id == branch { @visits } else { (old self).last_visit(id) }
   }
 
-  parent = @parent(branch) else panic("the root is never left")
+  parent = @parent(branch) else never
   @nodes[parent].redo = branch
-  @visits += 1
+  @visits = one_more(@visits)
   @nodes[branch].last_visit = @visits
+}
+
+// No other panic in the package can be reached. At a billion calls a second, this takes 292 years.
+pub fn one_more(count: Int) -> Int {
+  count.checked_add(1) else panic("a tree can only count 2^63 edits and moves")
 }
 
 // Removes some ids. Those that are left have to form one tree, which begins at `root`.
@@ -161,6 +168,7 @@ pub fn Shape.remove(edit self, doomed: Set<Id>, root: Id) {
 // Returns the states that lose a child. It's a set so that each is mended once, however many of its
 // children go.
 fn surviving_parents(nodes: Map<Id, Node>, doomed: Set<Id>) -> Set<Id> {
+  proved require every id in doomed { nodes.has(id) }
   claim every parent in result {
     not doomed.has(parent) and any id in doomed { nodes.get(id)?.parent == parent }
   }
@@ -188,6 +196,11 @@ fn remove_nodes(edit nodes: Map<Id, Node>, doomed: Set<Id>) {
 // Takes the doomed ids out of each parent's children. If its redo led to one, it's pointed at the
 // last visited of the rest.
 fn forget_children(edit nodes: Map<Id, Node>, parents: Set<Id>, doomed: Set<Id>) {
+  proved require every parent in parents {
+    nodes.get(parent) is some(node)
+      and every child in node.children { doomed.has(child) or nodes.has(child) }
+  }
+
   claim every id: Id { nodes.has(id) == (old nodes).has(id) }
   claim every id, node in nodes {
     if parents.has(id) {
@@ -208,6 +221,7 @@ fn forget_children(edit nodes: Map<Id, Node>, parents: Set<Id>, doomed: Set<Id>)
     }
 
     children = without(nodes[parent].children, doomed)
+    prove every child in children { nodes.has(child) }
     redo = if nodes[parent].redo is some(child) and children.has(child) {
       some(child)
     } else {
