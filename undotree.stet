@@ -125,8 +125,9 @@ pub fn UndoTree.children(self, id: Id) -> [Id] {
 // The list is empty for an unknown id.
 pub fn UndoTree.branch(self, top: Id) -> List<Id> {
   claim every id: Id { result.has(id) == (@has(top) and @is_within(id, top)) }
+  claim is_ascending(result)
 
-  if @has(top) { selections.branch(@shape, top).keys().sorted() } else { [] }
+  if @has(top) { oldest_first(selections.branch(@shape, top)) } else { [] }
 }
 
 // Adds a state as a child of the current one, and moves to it. Any states that had been undone stay
@@ -454,13 +455,20 @@ fn UndoTree.remove(edit self, doomed: Set<Id>, root: Id) -> List<Pruned<T>> {
     @shape.is_within_both(old @shape, @current, top)
   }
 
-  take_states(edit @states, doomed.keys().sorted())
+  take_states(edit @states, oldest_first(doomed))
+}
+
+fn oldest_first(ids: Set<Id>) -> List<Id> {
+  claim is_ascending(result) and every id: Id { result.has(id) == ids.has(id) }
+
+  ids.keys().sorted()
 }
 
 fn take_states<T: Owned>(edit states: SortedMap<Id, T>, ids: [Id]) -> List<Pruned<T>> {
-  proved require states.is_valid() and ids.all_distinct(id => id)
+  proved require states.is_valid() and is_ascending(ids)
   proved require every id in ids { states.has(id) }
   claim states.is_valid() and result.size == ids.size
+  claim is_ascending(result.map(each => each.id))
   claim every at, each in result {
     each.id == ids[at] and identical((old states).get(each.id), some(each.state))
   }
@@ -634,6 +642,7 @@ pub spec fn UndoTree.is_protected(self, id: Id) -> Bool {
 }
 
 // Whether this tree is `before` without exactly the states in `pruned`, and is otherwise the same.
+// They're listed oldest first and only once, so that no handle is released twice.
 pub spec fn UndoTree.is_pruned_from(self, before: UndoTree<T>, pruned: [Pruned<T>]) -> Bool {
   @current == before.current
     and identical(@marks, before.marks)
@@ -650,6 +659,7 @@ pub spec fn UndoTree.is_pruned_from(self, before: UndoTree<T>, pruned: [Pruned<T
       }
     })
     and (every each in pruned { identical(before.get(each.id), some(each.state)) })
+    and is_ascending(pruned.map(each => each.id))
     and every id: Id {
       pruned.any(each => each.id == id) == (before.has(id) and not @has(id))
     }
