@@ -144,6 +144,7 @@ pub fn make_calls(edit tree: UndoTree<Text>, calls: [Call], id: Id, name: Text) 
       tree.has_issued(id) and (not tree.has(id) or identical(tree.get(id), (old tree).get(id)))
     }
 
+    // The prover can find this one itself, but it's the reason that the second claim holds.
     invariant if (old tree).has(id) and not calls[..at].any(prunes) { tree.has(id) }
     invariant if not calls[..at].any(changes_bookmarks) {
       tree.bookmark(name) == (old tree).bookmark(name)

@@ -29,8 +29,6 @@ pub proof fn is_in_one_child(shape: Shape, id: Id, top: Id) {
         child => shape.is_within(parent, child),
       )
     }
-  } else {
-    count_range(children, child => shape.is_within(id, child))
   }
 }
 
@@ -45,7 +43,6 @@ pub proof fn sizes_add_up(shape: Shape, ids: [Id], top: Id) {
     sizes_add_up(shape, rest, top)
     is_in_one_child(shape, last, top)
     one_more_id(shape, rest, last, shape.nodes[top].children)
-    prove ids == rest + [last]
   }
 }
 
