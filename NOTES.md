@@ -17,6 +17,7 @@
    changes.
 6. Pruning removes what I asked for and nothing else, and I get that memory back.
 7. A route goes up to the nearest common ancestor and down again, one parent or child at a time.
+8. No call crashes my program or hangs it, whatever ids and names I pass.
 
 ## Other rules that a user would notice
 - Recording always adds a state, even one that's equal to the current state.

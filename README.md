@@ -67,12 +67,22 @@ With Ints as states, each took about 130 bytes, or about 300 after heavy pruning
 ## What's proved
 - Only pruning loses a state, and no call changes one. An id is never reused, and a pruned id never finds anything again.
 - Redo straight after undo returns to the same place.
+- Redo takes the branch that held the current state most recently, of those that survive. That's so after any series of calls, including jumps, chronological steps, `record` and pruning.
+- `undo_path` and `redo_path` list exactly the states that repeated undos and redos reach.
 - Stepping forward from the oldest state visits every survivor once, in order, and `earlier` steps to the survivor just before the current one.
 - The current state and every bookmarked state always exist. `prune` and `prune_outside` of a known id are refused exactly when they would remove one, and then change nothing.
-- Pruning removes exactly the states that the table says, and returns those. The others keep their parents, apart from a new root. The redo path that `prune_abandoned` keeps is whatever `redo_path()` lists, which is only tested.
+- Pruning removes exactly the states that the table says, and returns each once, oldest first. The others keep their parents, apart from a new root. `prune_abandoned` leaves the undo and redo paths as they were.
 - A route goes one parent at a time up to the nearest common ancestor, and one child at a time down to its end.
+- `ids`, `children` and `branch` list exactly the right states, oldest first, and `rows` has one row for each state.
+- Every call ends, and none panics, unless a counter is full. That takes 2^63 edits and undo steps, counting those inside jumps, or 2^48 states. It's checked at run time.
 
-The proofs are checked for states of Int and Text, and cover calls that return. That no call panics is only tested.
+### Where the proofs stop
+They're checked for states of Text. Those about a single call are checked for Int too, apart from the one that rules out panics. They don't cover running out of memory, how long a call takes, or the `label` that you pass to `draw`. They rely on the claims of Stet's own libraries.
+
+`stet add` still mentions some calls of `panic`, and loops that may not terminate, since it counts them without using the claims that rule them out. `stet prove proved.stet` here proves those claims. Your own release proves some of the package's claims again, for your type of state, which can take a minute the first time.
 
 ## What's only tested
-A slow model of the spec checks which branch redo takes after jumps and pruning, the undo and redo paths, `branch`, `bookmarks`, the order of children and of pruned states, the reason for a refusal, and the rows. Examples check the drawing. test/large.stet runs deep, wide and forking trees of a million states. Memory use was measured by hand.
+- A slow model of the spec checks every call after each step of many sessions. It, and some examples, are all that check `bookmarks`, the reason for a refusal, the order of the rows, their lanes, depths and bookmarks, and the drawing. Examples check each failure's text.
+- test/memory.stet counts the bytes that a tree holds as it grows, moves, is pruned and loses bookmarks. With Ints as states, that stays under 450 for each state and 250 for each bookmark, plus 64 KB. Freed memory can be used again by your program, but may not go back to the system at once.
+- test/large.stet runs deep, wide and forking trees of a million states.
+- test/release_as_a_user.sh adds the package to a new program, and releases that with a record and an uncopyable handle as states.

@@ -226,6 +226,7 @@ pub fn make_queries(tree: UndoTree<Text>, id: Id, other: Id, name: Text) {
   _ = tree.route(id, other)
 }
 
+// Nor can making a tree. The exception is for a map of 2^48 entries, and this one has none yet.
 pub fn start(initial: Text) -> UndoTree<Text> {
   claim never panics except [sorted.SortedMap.count_one_more]
   claim terminates
