@@ -107,6 +107,16 @@ fn remove_bookmarks() {
   }
 }
 
+// A drawing program's state, which holds its pixels itself and not behind a pointer.
+data Canvas { pixels: [u8; 65_536] = [0; 65_536] }
+
+fn prune_canvases() {
+  var tree = UndoTree<Canvas>.new(Canvas {})
+  for _ in 0..400 { tree.record(Canvas {}) }
+  while tree.undo() { tree.prune(tree.newest()) }
+  check(tree, "after pruning 400 canvases", owned_per_state: 12 * 65_536)
+}
+
 fn main() {
   measured(() => prune_a_line())
   measured(() => prune_the_past())
@@ -115,6 +125,7 @@ fn main() {
   measured(() => slide_a_window())
   measured(() => move_about())
   measured(() => remove_bookmarks())
+  measured(() => prune_canvases())
 }
 
 fn measured<E: Copy>(work: concurrent fn() fails E) fails E | tasks.StopReport {
