@@ -62,7 +62,9 @@ if history.undo_path().get(99) is some(oldest) {
 }
 ```
 
-With Ints as states, each took about 130 bytes, or about 300 after heavy pruning. Recording, undoing, redoing and reading take constant or logarithmic time. A route, a jump or a chronological step takes time for each state on the route. `prune` and `prune_outside` look at the states that they'd remove, the bookmarks, and the pruned state's siblings. `prune_abandoned` and the display calls look at the whole tree.
+With Ints as states, each took about 130 bytes, or about 300 after heavy pruning. A state that holds a large array in place can take five times its size, and is slower to prune, unless you put it in a `Box`.
+
+Recording, undoing, redoing and reading take constant or logarithmic time. A route, a jump or a chronological step takes time for each state on the route. `prune` and `prune_outside` look at the states that they'd remove, the bookmarks, and the pruned state's siblings. A prune that leaves the tree at under half of its peak also moves the survivors to smaller tables. `prune_abandoned` and the display calls look at the whole tree.
 
 ## What's proved
 - Only pruning loses a state, and no call changes one. An id is never reused, and a pruned id never finds anything again.
@@ -83,6 +85,6 @@ They're checked for states of Text. Those about a single call are checked for In
 
 ## What's only tested
 - A slow model of the spec checks every call after each step of many sessions. It, and some examples, are all that check `bookmarks`, the reason for a refusal, the order of the rows, their lanes, depths and bookmarks, and the drawing. Examples check each failure's text.
-- test/memory.stet counts the bytes that a tree holds as it grows, moves, is pruned and loses bookmarks. With Ints as states, that stays under 450 for each state and 250 for each bookmark, plus 64 KB. Freed memory can be used again by your program, but may not go back to the system at once.
+- test/memory.stet counts the bytes that a tree holds as it grows, moves, is pruned and loses bookmarks. With Ints as states, that stays under 450 for each state and 250 for each bookmark, plus 64 KB. It also runs with Texts, and with arrays of 1 KB and 64 KB. Freed memory can be used again by your program, but may not go back to the system at once.
 - test/large.stet runs deep, wide and forking trees of a million states.
 - test/release_as_a_user.sh adds the package to a new program, and releases that with a record and an uncopyable handle as states.

@@ -53,6 +53,7 @@ pub Protected is Shown {
 // A tree of whole states, one of which is the current one. It's never empty.
 pub type UndoTree<T: Owned> {
   states: SortedMap<Id, T>,
+  states_peak: Size = 0,  // The most that pruning has found in `states` since it was last repacked.
   shape: Shape,
   marks: Map<Text, Id> = Map(),
   marks_peak: Size = 0,  // The most that a removal has found in `marks` since it was last shrunk.
@@ -233,14 +234,7 @@ pub fn UndoTree.ids(self) -> List<Id> {
   claim every id: Id { result.has(id) == @has(id) }
   claim is_ascending(result)
 
-  // Without these steps the proof is slow, and is lost for some types of state.
-  proof @states.is_ascending_when_valid()
-  spec entries = @states.entries()
-  prove every j in 0..entries.size {
-    every i in 0..j { entries[i].key < entries[j].key }
-  }
-
-  @states.keys()
+  ids_in(@states)
 }
 
 // Returns the most recently made state that survives.
@@ -455,7 +449,53 @@ fn UndoTree.remove(edit self, doomed: Set<Id>, root: Id) -> List<Pruned<T>> {
     @shape.is_within_both(old @shape, @current, top)
   }
 
-  take_states(edit @states, oldest_first(doomed))
+  @states_peak = max(@states_peak, @states.size)
+  pruned = take_states(edit @states, oldest_first(doomed))
+
+  // Repacking moves every state, so it waits until enough have gone to pay for that.
+  if @states.size < @states_peak / 2 {
+    repack(edit @states)
+    @states_peak = @states.size
+  }
+
+  pruned
+}
+
+// Moves the states to a new map. One that has shrunk keeps hundreds of spare slots, each as large
+// as a state.
+fn repack<T: Owned>(edit states: SortedMap<Id, T>) {
+  proved require states.is_valid()
+  claim states.is_valid() and every id: Id { identical(states.get(id), (old states).get(id)) }
+
+  ids = ids_in(states)
+  kept = take_states(edit states, ids)
+  states = SortedMap.new()
+  for done, each in take kept {
+    invariant states.is_valid()
+    invariant every id: Id {
+      if ids[..done].has(id) {
+        identical(states.get(id), (old states).get(id))
+      } else {
+        not states.has(id)
+      }
+    }
+
+    _ = states.put(each.id, take each.state)
+  }
+}
+
+fn ids_in<T: Owned>(states: SortedMap<Id, T>) -> List<Id> {
+  proved require states.is_valid()
+  claim is_ascending(result) and every id: Id { result.has(id) == states.has(id) }
+
+  // Without these steps the proof is slow, and is lost for some types of state.
+  proof states.is_ascending_when_valid()
+  spec entries = states.entries()
+  prove every j in 0..entries.size {
+    every i in 0..j { entries[i].key < entries[j].key }
+  }
+
+  states.keys()
 }
 
 fn oldest_first(ids: Set<Id>) -> List<Id> {
