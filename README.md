@@ -57,14 +57,14 @@ The tree stores whole states, so for large documents store a handle, or a `Froze
 Nothing is ever dropped for you. To keep 100 undos, do this after each `record`:
 
 ```stet
-if history.undo_path().get(99) is some(oldest) {
-  _ = history.prune_outside(oldest) catch Protected(_) {}  // A bookmark holds on to the past.
-}
+var oldest = history.current
+for _ in 0..100 { oldest = history.parent(oldest) else oldest }
+_ = history.prune_outside(oldest) catch Protected(_) {}  // A bookmark holds on to the past.
 ```
 
 With Ints as states, each took about 130 bytes, or about 300 after heavy pruning. A state that holds a large array in place can take five times its size, and is slower to prune, unless you put it in a `Box`.
 
-Recording, undoing, redoing and reading take constant or logarithmic time. A route, a jump or a chronological step takes time for each state on the route. `prune` and `prune_outside` look at the states that they'd remove, the bookmarks, and the pruned state's siblings. A prune that leaves the tree at under half of its peak also moves the survivors to smaller tables. `prune_abandoned` and the display calls look at the whole tree.
+Recording, undoing, redoing and reading take constant or logarithmic time. A route, a jump, a chronological step, `undo_path` and `redo_path` take time for each state on the way. `prune` and `prune_outside` look at the states that they'd remove, the bookmarks, and the pruned state's siblings, but `prune_outside` of a recent state is refused without looking at the past. A prune that leaves the tree at under half of its peak also moves the survivors to smaller tables. `prune_abandoned` and the display calls look at the whole tree.
 
 ## What's proved
 - Only pruning loses a state, and no call changes one. An id is never reused, and a pruned id never finds anything again.
@@ -87,4 +87,5 @@ They're checked for states of Text. Those about a single call are checked for In
 - A slow model of the spec checks every call after each step of many sessions. It, and some examples, are all that check `bookmarks`, the reason for a refusal, the order of the rows, their lanes, depths and bookmarks, and the drawing. Examples check each failure's text.
 - test/memory.stet counts the bytes that a tree holds as it grows, moves, is pruned and loses bookmarks. With Ints as states, that stays under 450 for each state and 250 for each bookmark, plus 64 KB. It also runs with Texts, and with arrays of 1 KB and 64 KB. Freed memory can be used again by your program, but may not go back to the system at once.
 - test/large.stet runs deep, wide and forking trees of a million states.
+- test/recent.stet checks that calls about recent states don't slow down as the past grows.
 - test/release_as_a_user.sh adds the package to a new program, and releases that with a record and an uncopyable handle as states.

@@ -377,7 +377,7 @@ pub fn UndoTree.prune(edit self, top: Id) -> ignorable List<Pruned<T>> fails Unk
 
   @check_known(top)
   doomed = selections.branch(@shape, top)
-  @check_unprotected(doomed)
+  @check_unprotected(id => doomed.has(id))
   proof @shape.is_within_root(@current)
   @remove(doomed, @shape.root)
 }
@@ -397,8 +397,15 @@ pub fn UndoTree.prune_outside(edit self, top: Id) -> ignorable List<Pruned<T>>
   }
 
   @check_known(top)
+
+  // A bookmark can hold on to an ever longer past, so it's better to refuse without listing that.
+  if selections.is_surely_small(@shape, top) {
+    kept = selections.branch(@shape, top)
+    @check_unprotected(id => not kept.has(id))
+  }
+
   doomed = selections.outside(@shape, top)
-  @check_unprotected(doomed)
+  @check_unprotected(id => doomed.has(id))
   @remove(doomed, top)
 }
 
@@ -420,13 +427,13 @@ pub fn UndoTree.prune_abandoned(edit self) -> ignorable List<Pruned<T>> {
   @remove(doomed, @shape.root)
 }
 
-fn UndoTree.check_unprotected(self, doomed: Set<Id>) fails Protected {
+fn UndoTree.check_unprotected(self, is_doomed: pure fn(Id) -> Bool) fails Protected {
   claim succeeds == every id: Id {
-    if @is_protected(id) { not doomed.has(id) }
+    if @is_protected(id) { not is_doomed(id) }
   }
 
-  if doomed.has(@current) { fail Protected.current }
-  names = @marks.filter((_, id) => doomed.has(id)).keys()
+  if is_doomed(@current) { fail Protected.current }
+  names = @marks.filter((_, id) => is_doomed(id)).keys()
   if names.min() is some(name) { fail Protected.bookmark(name) }
 }
 

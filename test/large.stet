@@ -72,9 +72,9 @@ fn sliding() {
 
 // These are README.md's lines for keeping 100 undos.
 fn keep_100_undos(edit history: UndoTree<Int>) {
-  if history.undo_path().get(99) is some(oldest) {
-    _ = history.prune_outside(oldest) catch Protected(_) {}
-  }
+  var oldest = history.current
+  for _ in 0..100 { oldest = history.parent(oldest) else oldest }
+  _ = history.prune_outside(oldest) catch Protected(_) {}
 }
 
 fn held_by_a_bookmark() {

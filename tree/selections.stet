@@ -23,6 +23,12 @@ pub fn outside(shape: Shape, top: Id) -> Set<Id> {
   if top == shape.root { Set() } else { branch_except(shape, shape.root, top) }
 }
 
+// Whether so few states were made since `top` that its branch has to be the smaller part of the
+// tree. It looks at no states.
+pub fn is_surely_small(shape: Shape, top: Id) -> Bool {
+  top.number > shape.next_number - shape.nodes.size / 2
+}
+
 // Returns every state that's neither one of the tips nor an ancestor of one.
 pub fn off_the_way_to(shape: Shape, tips: [Id]) -> Set<Id> {
   proved require every tip in tips { shape.has(tip) }
