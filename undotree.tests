@@ -292,6 +292,12 @@ test "a line break in a label or a name doesn't break the drawing" {
   expect tree.draw(state => state) == "○ #0 two lines\n● #1 [a b]"
 }
 
+test "nor does a line break that was pasted from a word processor" {
+  var tree = UndoTree<Text>.new("two\u{b}lines")
+  tree.set_bookmark("a\u{2028}b")
+  expect tree.draw(state => state) == "● #0 two lines [a b]"
+}
+
 test "a history that forks at every step stays narrow, whichever child goes on" {
   var tree = UndoTree<Int>.new(0)
   goes_on = each(0, 1)
