@@ -298,6 +298,39 @@ test "nor does a line break that was pasted from a word processor" {
   expect tree.draw(state => state) == "● #0 two lines [a b]"
 }
 
+// White space that isn't safe to print moves to another line, unless it's a tab.
+fn on_one_line(text: Str) -> Text {
+  var line = ""
+  for char in text.chars {
+    line.push_char(
+      if char.is_space() and char.is_unsafe_to_print() and char != '\t' { ' ' } else { char }
+    )
+  }
+
+  line
+}
+
+fn expect_drawn_on_one_line(label: Str, name: Str) {
+  var tree = UndoTree<Text>.new("<{label}>")
+  tree.set_bookmark(name)
+  expect tree.draw(state => state) == "● #0 <{on_one_line(label)}> [{on_one_line(name)}]"
+}
+
+test "any label and name are drawn as they are, but on one line" (label: Text, name: Text) {
+  expect_drawn_on_one_line(label, name)
+}
+
+test "every character is drawn as it is, unless it breaks the line" {
+  for block in 0..0x1100 {
+    var text = ""
+    for code in block * 256..(block + 1) * 256 {
+      if Char.of(u32(code)) is some(char) { text.push_char(char) }
+    }
+
+    expect_drawn_on_one_line(text, text)
+  }
+}
+
 test "a history that forks at every step stays narrow, whichever child goes on" {
   var tree = UndoTree<Int>.new(0)
   goes_on = each(0, 1)
