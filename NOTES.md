@@ -25,4 +25,6 @@
 - When the branch that redo would take is pruned, redo takes the last visited of those that are left.
 - In the rows and the drawing, side branches come oldest first. If a state's largest branches are
   the same size, the newest of them stays in its lane.
+- In the drawing, each character that ends a line becomes a space. All others are kept, including
+  tabs and a terminal's escape codes.
 - Removing bookmarks gives their memory back too.

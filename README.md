@@ -84,7 +84,7 @@ They're checked for states of Text. Those about a single call are checked for In
 `stet add` still mentions some calls of `panic`, and loops that may not terminate, since it counts them without using the claims that rule them out. `stet prove proved.stet` here proves those claims. Your own release proves some of the package's claims again, for your type of state, which can take a minute the first time.
 
 ## What's only tested
-- A slow model of the spec checks every call after each step of many sessions. It, and some examples, are all that check `bookmarks`, the reason for a refusal, the order of the rows, their lanes, depths and bookmarks, and the drawing. Examples check each failure's text.
+- A slow model of the spec checks every call after each step of many sessions. It, and some examples, are all that check `bookmarks`, the reason for a refusal, the order of the rows, their lanes, depths and bookmarks, and the drawing. Examples check each failure's text, and the drawing is tried with every character.
 - test/memory.stet counts the bytes that a tree holds as it grows, moves, is pruned and loses bookmarks. With Ints as states, that stays under 450 for each state and 250 for each bookmark, plus 64 KB. It also runs with Texts, and with arrays of 1 KB and 64 KB. Freed memory can be used again by your program, but may not go back to the system at once.
 - test/large.stet runs deep, wide and forking trees of a million states.
 - test/recent.stet checks that calls about recent states don't slow down as the past grows.

@@ -138,6 +138,9 @@ fn branch_sizes(shape: Shape, ids: [Id]) -> Map<Id, Int> {
   sizes
 }
 
+// These are all the characters at which Unicode says that a line has to end.
+const line_breaks: List<Text> = ["\n", "\u{b}", "\u{c}", "\r", "\u{85}", "\u{2028}", "\u{2029}"]
+
 // Returns a row as a line of text, with no line break in it or after it.
 pub fn line(row: Row, label: Str, is_current: Bool) -> Text {
   proved require row.lane >= 0
@@ -151,7 +154,8 @@ pub fn line(row: Row, label: Str, is_current: Bool) -> Text {
   text.add("{if is_current { "●" } else { "○" }} {row.id}")
   if not label.is_empty() { text.add(" {label}") }
   for name in row.bookmarks { text.add(" [{name}]") }
-  text.replace("\r", " ").replace("\n", " ")
+  for line_break in line_breaks { text = text.replace(line_break, " ") }
+  text
 }
 
 spec fn ids_of(rows: [Row]) -> [Id] { rows.map(row => row.id) }
