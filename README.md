@@ -72,10 +72,10 @@ Recording, undoing, redoing and reading take constant or logarithmic time. A rou
 - Redo takes the branch that held the current state most recently, of those that survive. That's so after any series of calls, including jumps, chronological steps, `record` and pruning.
 - `undo_path` and `redo_path` list exactly the states that repeated undos and redos reach.
 - Stepping forward from the oldest state visits every survivor once, in order, and `earlier` steps to the survivor just before the current one.
-- The current state and every bookmarked state always exist. `prune` and `prune_outside` of a known id are refused exactly when they would remove one, and then change nothing.
+- The current state and every bookmarked state always exist. `prune` and `prune_outside` of a known id are refused exactly when they would remove one, and then change nothing. The refusal names the current state if that's in the way, and otherwise a bookmark that is.
 - Pruning removes exactly the states that the table says, and returns each once, oldest first. The others keep their parents, apart from a new root. `prune_abandoned` leaves the undo and redo paths as they were.
 - A route goes one parent at a time up to the nearest common ancestor, and one child at a time down to its end.
-- `ids`, `children` and `branch` list exactly the right states, oldest first, and `rows` has one row for each state.
+- `ids`, `children` and `branch` list exactly the right states, oldest first, `bookmarks` lists each bookmark once, and `rows` has one row for each state.
 - Every call ends, and none panics, unless a counter is full. That takes 2^63 edits and undo steps, counting those inside jumps, or 2^48 states. It's checked at run time.
 
 ### Where the proofs stop
@@ -84,7 +84,7 @@ They're checked for states of Text. Those about a single call are checked for In
 `stet add` still mentions some calls of `panic`, and loops that may not terminate, since it counts them without using the claims that rule them out. `stet prove proved.stet` here proves those claims. Your own release proves some of the package's claims again, for your type of state, which can take a minute the first time.
 
 ## What's only tested
-- A slow model of the spec checks every call after each step of many sessions. It, and some examples, are all that check `bookmarks`, the reason for a refusal, the order of the rows, their lanes, depths and bookmarks, and the drawing. Examples check each failure's text, and the drawing is tried with every character.
+- A slow model of the spec checks every call after each step of many sessions. It, and some examples, are all that check the order of `bookmarks`, which of several bookmarks a refusal names, the id or name in other calls' failures, the order of the rows, their lanes, depths and bookmarks, and the drawing. Examples check each failure's text, and the drawing is tried with every character.
 - test/memory.stet counts the bytes that a tree holds as it grows, moves, is pruned and loses bookmarks. With Ints as states, that stays under 450 for each state and 250 for each bookmark, plus 64 KB. It also runs with Texts, and with arrays of 1 KB and 64 KB. Freed memory can be used again by your program, but may not go back to the system at once.
 - test/large.stet runs deep, wide and forking trees of a million states.
 - test/recent.stet checks that calls about recent states don't slow down as the past grows.

@@ -346,6 +346,9 @@ pub fn UndoTree.bookmark(self, name: Str) -> Id? { @marks.get(name) }
 
 // Returns every bookmark, sorted by the bytes of its name.
 pub fn UndoTree.bookmarks(self) -> List<Bookmark> {
+  claim result.size == @marks.size
+  claim every mark: Bookmark { result.has(mark) == (@bookmark(mark.name) == mark.id) }
+
   var all = @marks.map((name, id) => Bookmark { name, id })
   all.sort_by(mark => mark.name[..])
   all
@@ -375,6 +378,11 @@ pub fn UndoTree.prune(edit self, top: Id) -> ignorable List<Pruned<T>> fails Unk
     }
   }
 
+  // A refusal names what's really in the way.
+  claim (fails UnknownId { id: top }) == not (old self).has(top)
+  claim (fails Protected.current) == (old self).holds_current(top)
+  claim if fails Protected.bookmark(name) { @bookmark(name) is some(id) and @is_within(id, top) }
+
   @check_known(top)
   doomed = selections.branch(@shape, top)
   @check_unprotected(id => doomed.has(id))
@@ -394,6 +402,13 @@ pub fn UndoTree.prune_outside(edit self, top: Id) -> ignorable List<Pruned<T>>
   claim if succeeds { @is_pruned_from(old self, result) } else { identical(self, old self) }
   claim if succeeds {
     every id: Id { @has(id) == (old self).is_within(id, top) }
+  }
+
+  // A refusal names what's really in the way.
+  claim (fails UnknownId { id: top }) == not (old self).has(top)
+  claim (fails Protected.current) == ((old self).has(top) and not (old self).holds_current(top))
+  claim if fails Protected.bookmark(name) {
+    @bookmark(name) is some(id) and not @is_within(id, top)
   }
 
   @check_known(top)
@@ -431,6 +446,9 @@ fn UndoTree.check_unprotected(self, is_doomed: pure fn(Id) -> Bool) fails Protec
   claim succeeds == every id: Id {
     if @is_protected(id) { not is_doomed(id) }
   }
+
+  claim (fails Protected.current) == is_doomed(@current)
+  claim if fails Protected.bookmark(name) { @bookmark(name) is some(id) and is_doomed(id) }
 
   if is_doomed(@current) { fail Protected.current }
   names = @marks.filter((_, id) => is_doomed(id)).keys()
