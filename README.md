@@ -88,4 +88,5 @@ They're checked for states of Text. Those about a single call are checked for In
 - test/memory.stet counts the bytes that a tree holds as it grows, moves, is pruned and loses bookmarks. With Ints as states, that stays under 450 for each state and 250 for each bookmark, plus 64 KB. It also runs with Texts, and with arrays of 1 KB and 64 KB. Freed memory can be used again by your program, but may not go back to the system at once.
 - test/large.stet runs deep, wide and forking trees of a million states.
 - test/recent.stet checks that calls about recent states don't slow down as the past grows.
+- test/every_call_is_proved.sh checks that no public call is left out of the proof that none panics or hangs.
 - test/release_as_a_user.sh adds the package to a new program, and releases that with a record and an uncopyable handle as states.
