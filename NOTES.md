@@ -5,6 +5,16 @@
   move, undoing and then redoing leads back to where the move ended.
 - **May the oldest state be pruned?** Taken as yes, or a long session could never free its past. A
   later state then becomes the root.
+- **Should a tree refuse an id from another tree?** Taken as no. Ids are plain numbers, so one from
+  another document can jump to or prune the wrong state. To refuse it, each tree would need a tag,
+  from its caller or from a source of random numbers.
+- **Does "any type" include `must finish` handles?** Taken as no. The tree would then have to be
+  finished too, by a call that hands back all of its states.
+- **Must programs with `must terminate` be able to use it?** Taken as no. It would take a run-time
+  limit in each of six loops that are already proved to end.
+- **Is it fine for one call to cost as much as its route, its siblings or the bookmarks?** Taken as
+  yes. Editing two branches in turn, or pruning a fork's branches one by one, then takes quadratic
+  time in all. Avoiding that needs more indexes, and more memory for each state.
 
 ## Rules that must always hold
 1. I never lose a state, or find it changed, unless I prune it.

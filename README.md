@@ -32,7 +32,7 @@ pruning would remove the state bookmarked as "first try"
 demo/main.stet is a longer program, which compares rival budgets.
 
 ## Calls
-Each state has an `Id`, whose `number` counts up from 0 and is never reused. Nothing ties an id to its tree, so use it only with the tree that it came from.
+Each state has an `Id`, whose `number` counts up from 0 and is never reused. Nothing ties an id to its tree, so use it only with the tree that it came from. In another tree it can name, and prune, some other state.
 
 | To | Call | Notes |
 |-|-|-|
@@ -52,7 +52,7 @@ Each state has an `Id`, whose `number` counts up from 0 and is never reused. Not
 Pruning that would remove the current state or a bookmarked one fails with `Protected`. Moving to, bookmarking, pruning or routing with an id that isn't in the tree fails with `UnknownId`, and `go_to_bookmark` can fail with `UnknownBookmark`. A call that fails changes nothing.
 
 ## Memory and time
-The tree stores whole states, so for large documents store a handle, or a `Frozen` value that shares its parts. A state needn't be copyable. Each kind of pruning returns the states that it removed, so that you can release their handles. The package doesn't save a tree to disk.
+The tree stores whole states, so for large documents store a handle, or a `Frozen` value that shares its parts. A state needn't be copyable, but it can't hold a borrow or be a `must finish` type. Each kind of pruning returns the states that it removed, so that you can release their handles. The package doesn't save a tree to disk.
 
 Nothing is ever dropped for you. To keep 100 undos, do this after each `record`:
 
@@ -81,7 +81,9 @@ Recording, undoing, redoing and reading take constant or logarithmic time. A rou
 ### Where the proofs stop
 They're checked for states of Text. Those about a single call are checked for Int too, apart from the one that rules out panics. They don't cover running out of memory, how long a call takes, or the `label` that you pass to `draw`. They rely on the claims of Stet's own libraries.
 
-`stet add` still mentions some calls of `panic`, and loops that may not terminate, since it counts them without using the claims that rule them out. `stet prove proved.stet` here proves those claims. Your own release proves some of the package's claims again, for your type of state, which can take a minute the first time.
+`stet add` still mentions some calls of `panic`, and loops that may not terminate, since it counts them without using the claims that rule them out. `stet prove proved.stet` here proves those claims. For the same reason, a program with `must terminate` can't be released with this package, though `claim terminates` on your own function works. Nor can one with `must not panic`, since a counter could fill.
+
+Your own release proves some of the package's claims again, for your type of state, which can take a minute the first time.
 
 ## What's only tested
 - A slow model of the spec checks every call after each step of many sessions. It, and some examples, are all that check the order of `bookmarks`, which of several bookmarks a refusal names, the id or name in other calls' failures, the order of the rows, their lanes, depths and bookmarks, and the drawing. Examples check each failure's text, and the drawing is tried with every character.
