@@ -253,7 +253,10 @@ fn run(steps: [Step]) {
   }
 }
 
-test "it agrees with the model" (steps: List<Step>) { run(steps) }
+// The model is too slow for hundreds of records in a row. The sessions below are longer.
+type Session = List<Step> where it.size <= 100
+
+test "it agrees with the model" (steps: Session) { run(steps) }
 
 // Generated lists are short and seldom record, so these steps are weighted to grow a bushy tree.
 fn random_step(edit rng: random.Rng) -> Step {
