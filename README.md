@@ -62,7 +62,7 @@ for _ in 0..100 { oldest = history.parent(oldest) else oldest }
 _ = history.prune_outside(oldest) catch Protected(_) {}  // A bookmark holds on to the past.
 ```
 
-With Ints as states, each took about 130 bytes, or about 300 after heavy pruning. A state that holds a large array in place can take five times its size, and is slower to prune, unless you put it in a `Box`.
+With Ints as states, each took about 130 bytes, or about 300 after heavy pruning. A state that holds a large array in place can take five times its size, and is slower to prune, unless you put it in a `Box`. Your program can use pruned memory again, but a few scattered survivors can keep it from going back to the system: when one branch in 100 was kept, that came to 1,700 bytes a state.
 
 Recording, undoing, redoing and reading take constant or logarithmic time. A route, a jump, a chronological step, `undo_path` and `redo_path` take time for each state on the way. `prune` and `prune_outside` look at the states that they'd remove, the bookmarks, and the pruned state's siblings, but `prune_outside` of a recent state is refused without looking at the past. A prune that leaves the tree at under half of its peak also moves the survivors to smaller tables. `prune_abandoned` and the display calls look at the whole tree.
 
@@ -81,13 +81,13 @@ Recording, undoing, redoing and reading take constant or logarithmic time. A rou
 ### Where the proofs stop
 They're checked for states of Text. Those about a single call are checked for Int too, apart from the one that rules out panics. They don't cover running out of memory, how long a call takes, or the `label` that you pass to `draw`. They rely on the claims of Stet's own libraries.
 
-`stet add` still mentions some calls of `panic`, and loops that may not terminate, since it counts them without using the claims that rule them out. `stet prove proved.stet` here proves those claims. For the same reason, a program with `must terminate` can't be released with this package, though `claim terminates` on your own function works. Nor can one with `must not panic`, since a counter could fill.
+`stet add` still mentions some calls of `panic`, and loops that may not terminate, since it counts them without using the claims that rule them out. `stet prove proved.stet` here proves those claims. A program's `must terminate` doesn't use them either, so it stops a release that uses this package. Put `claim terminates` on your own functions instead. `must not panic` stops a release too, since a counter could fill.
 
 Your own release proves some of the package's claims again, for your type of state, which can take a minute the first time.
 
 ## What's only tested
 - A slow model of the spec checks every call after each step of many sessions. It, and some examples, are all that check the order of `bookmarks`, which of several bookmarks a refusal names, the id or name in other calls' failures, the order of the rows, their lanes, depths and bookmarks, and the drawing. Examples check each failure's text, and the drawing is tried with every character.
-- test/memory.stet counts the bytes that a tree holds as it grows, moves, is pruned and loses bookmarks. With Ints as states, that stays under 450 for each state and 250 for each bookmark, plus 64 KB. It also runs with Texts, and with arrays of 1 KB and 64 KB. Freed memory can be used again by your program, but may not go back to the system at once.
+- test/memory.stet counts the bytes that a tree holds as it grows, moves, is pruned and loses bookmarks. In those runs, with Ints as states, it stays under 450 for each state and 250 for each bookmark, plus 64 KB. It also runs with Texts, and with arrays of 1 KB and 64 KB.
 - test/large.stet runs deep, wide and forking trees of a million states.
 - test/recent.stet checks that calls about recent states don't slow down as the past grows.
 - test/every_call_is_proved.sh checks that no public call is left out of the proof that none panics or hangs.
