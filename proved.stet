@@ -223,6 +223,7 @@ pub fn make_queries(tree: UndoTree<Text>, id: Id, other: Id, name: Text) {
   _ = (tree.root(), tree.newest(), tree.ids(), tree.parent(id), tree.children(id), tree.branch(id))
   _ = (tree.can_undo(), tree.can_redo(), tree.undo_path(), tree.redo_path())
   _ = (tree.bookmark(name), tree.bookmarks(), tree.rows(), tree.draw(state => state))
+  _ = tree.save(state => state.bytes)
   _ = tree.route(id, other)
 }
 

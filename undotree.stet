@@ -10,16 +10,17 @@ must only panic explicitly
 must terminate
 
 import sorted { SortedMap }
+import ./tree/format { Save, SavedState }
 import ./tree/layout
 import ./tree/routes
+import ./tree/saves
 import ./tree/selections
 import ./tree/shape { Shape }
 
 pub type Id = shape.Id
 pub type Route = routes.Route
 pub type Row = layout.Row
-
-pub data Bookmark { name: Text, id: Id }
+pub type Bookmark = format.Bookmark
 
 // A state that pruning removed. If it's a handle, this is the time to release it.
 pub data Pruned<T> { id: Id, state: T }
@@ -48,6 +49,13 @@ pub Protected is Shown {
       :bookmark(name) => "pruning would remove the state bookmarked as \"{name}\""
     }
   }
+}
+
+// Saving stopped, because the caller's conversion failed for this state.
+pub data SaveFailed<E> { id: Id, cause: E }
+
+pub SaveFailed<E: Shown> is Shown {
+  fn text(self) -> Text { "state {@id} couldn't be saved: {@cause}" }
 }
 
 // A tree of whole states, one of which is the current one. It's never empty.
@@ -592,6 +600,26 @@ pub fn UndoTree.draw<T: Owned, E>(self, label: fn(T) -> Text fails E) -> Text fa
   }
 
   lines.join("\n")
+}
+
+// Returns the whole history as bytes, which FORMAT.md describes. Each state is converted once,
+// oldest first, and the first failure stops the work.
+pub fn UndoTree.save<T: Owned, E>(self, to_bytes: fn(T) -> List<u8> fails E) -> List<u8>
+    fails SaveFailed<E> {
+  var states = List<SavedState>()
+  for id in @ids() {
+    state = @get(id) else panic("every id has a state")
+    bytes = to_bytes(state) catch cause { fail SaveFailed { id, cause } }
+    states.push(saves.describe(@shape, id, bytes))
+  }
+
+  format.encode(Save {
+    next_number: @shape.next_number,
+    visits: @shape.visits,
+    current: @current,
+    states,
+    bookmarks: @bookmarks(),
+  })
 }
 
 fn UndoTree.move_to(edit self, id: Id) {
