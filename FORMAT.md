@@ -35,3 +35,13 @@ So a save takes 64 bytes, 32 for each state and 16 for each bookmark, besides th
 Redo takes the child with the highest last visit, and if that's pruned, the next highest. The clock goes up by one when a state is recorded, and when a move climbs out of a state's branch, and that state then takes the clock as its last visit. So a branch that holds the current state needn't have the highest yet.
 
 If you write a save and don't know the order of visits, give each state its id as its last visit, and use the next id as the clock. Redo then takes the newest child.
+
+## What a save has to meet
+A history has just one save, and anything else is refused as damaged.
+- The size and the checksum are right, no count or size is negative, and the last bookmark ends where the checksum begins.
+- The next id and the visit clock are each at most 2^62.
+- There's at least one state. Ids are at least 0 and below the next id, and each is above the one before.
+- The first state is the root. Every other state's parent comes earlier in the save.
+- Each last visit is from 0 to the clock, and no two states have the same, even if they aren't siblings.
+- The current state and each bookmarked one are in the save.
+- Each name is valid UTF-8, and comes after the one before. Names are compared byte by byte, and one that's the beginning of another comes first.

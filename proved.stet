@@ -234,3 +234,13 @@ pub fn start(initial: Text) -> UndoTree<Text> {
 
   UndoTree<Text>.new(initial)
 }
+
+// Nor can restoring one, whatever the bytes. The exception is for a save of 2^48 states.
+pub fn restore(bytes: [u8]) -> UndoTree<Text> {
+  claim never panics except [sorted.SortedMap.count_one_more]
+  claim terminates
+
+  UndoTree<Text>.restore(bytes, state => state.utf8() else fail NotText {})
+}
+
+pub data NotText {}

@@ -21,8 +21,10 @@ pub type Id = shape.Id
 pub type Route = routes.Route
 pub type Row = layout.Row
 pub type Bookmark = format.Bookmark
+pub type BadSave = format.BadSave
 
-// A state that pruning removed. If it's a handle, this is the time to release it.
+// A state that pruning removed, or that a failed restore had made. If it's a handle, this is the
+// time to release it.
 pub data Pruned<T> { id: Id, state: T }
 
 // The tree has no state with this id, because it was pruned or never made.
@@ -56,6 +58,14 @@ pub data SaveFailed<E> { id: Id, cause: E }
 
 pub SaveFailed<E: Shown> is Shown {
   fn text(self) -> Text { "state {@id} couldn't be saved: {@cause}" }
+}
+
+// Restoring stopped, because the caller's conversion failed for this state. The states before it
+// are in `made`, oldest first.
+pub data RestoreFailed<T, E> { id: Id, cause: E, made: List<Pruned<T>> }
+
+pub RestoreFailed<T, E: Shown> is Shown {
+  fn text(self) -> Text { "state {@id} couldn't be restored: {@cause}" }
 }
 
 // A tree of whole states, one of which is the current one. It's never empty.
@@ -620,6 +630,25 @@ pub fn UndoTree.save<T: Owned, E>(self, to_bytes: fn(T) -> List<u8> fails E) -> 
     states,
     bookmarks: @bookmarks(),
   })
+}
+
+// Makes a new history from what `save` returned. Everything else is checked first, and then each
+// state is converted once, oldest first. The first failure stops the work.
+pub fn UndoTree.restore<T: Owned, E>(bytes: [u8], from_bytes: fn([u8]) -> T fails E) -> UndoTree<T>
+    fails BadSave | RestoreFailed<T, E> {
+  saved = format.decode(bytes)
+  links = saves.rebuild(saved)
+  var states = SortedMap<Id, T>.new()
+  for each in saved.states {
+    state = from_bytes(each.bytes) catch cause {
+      fail RestoreFailed { id: each.id, cause, made: take_states(edit states, ids_in(states)) }
+    }
+
+    _ = states.put(each.id, state)
+  }
+
+  marks = Map.of(saved.bookmarks, mark => (mark.name, mark.id))
+  UndoTree { states, shape: links, marks, current: saved.current }
 }
 
 fn UndoTree.move_to(edit self, id: Id) {

@@ -1,9 +1,15 @@
-import undotree { Id, SaveFailed, UndoTree }
+import undotree { Id, Protected, Pruned, RestoreFailed, SaveFailed, UndoTree, UnknownId }
 import ./by_hand { Draft, Mark, State }
 
 fn id(number: Int) -> Id { Id { number } }
 
 fn save(tree: UndoTree<Text>) -> List<u8> { tree.save(state => state.bytes) }
+
+fn restore(bytes: [u8]) -> UndoTree<Text> {
+  UndoTree<Text>.restore(bytes, state => state.utf8_lossy())
+}
+
+fn reopen(edit tree: UndoTree<Text>) { tree = restore(save(tree)) }
 
 fn sketches() -> UndoTree<Text> {
   var tree = UndoTree<Text>.new("blank")
@@ -45,6 +51,75 @@ test "a save holds nothing of pruned states or removed bookmarks" {
   expect save(first) == save(second)
 }
 
+fn expect_sketches(take tree: UndoTree<Text>) {
+  expect tree.draw(state => state) == "○ #0 blank\n├─○ #1 circle [first try]\n● #2 square"
+  expect tree.current == id(2)
+  expect tree.prune(id(1)) fails Protected.bookmark("first try")
+  expect tree.undo() and tree.redo() and tree.current == id(2)
+  expect tree.earlier() and tree.state() == "circle"
+  expect tree.earlier() and tree.state() == "blank"
+}
+
+test "a reopened history is as it was" {
+  expect_sketches(sketches())
+  expect_sketches(restore(save(sketches())))
+}
+
+test "a reopened fork remembers the order in which its branches were visited" {
+  reopens_each_time = each(false, true)
+  var tree = UndoTree<Text>.new("")
+  for _ in 1..=4 {
+    tree.record("")
+    tree.undo()
+  }
+
+  for number in [1, 4, 2] { tree.go_to(id(number)) }
+  tree.undo()
+  reopen(edit tree)
+  expect tree.redo_path() == [id(2)]
+  for (pruned, next) in [(2, 4), (4, 1), (1, 3)] {
+    tree.prune(id(pruned))
+    if reopens_each_time { reopen(edit tree) }
+    expect tree.redo_path() == [id(next)]
+  }
+}
+
+test "only the survivors are converted, and pruned ids stay used up" {
+  var tree = UndoTree<u8>.new(0), saved = List<u8>(), restored = List<u8>()
+  for state in 1..=5 { tree.record(u8(state)) }
+  tree.go_to(id(3))
+  tree.prune(id(4))
+  tree.prune_outside(id(2))
+  bytes = tree.save(state => {
+    saved.push(state)
+    [state]
+  })
+
+  tree = UndoTree<u8>.restore(bytes, state => {
+    restored.push(state[0])
+    state[0]
+  })
+
+  expect saved == [2, 3] and restored == [2, 3]
+  expect tree.root() == id(2)
+  for gone in [0, 5] { expect tree.go_to(id(gone)) fails UnknownId { id: id(gone) } }
+  expect tree.record(6) == id(6) and tree.parent(id(6)) == id(3)
+}
+
+test "any bytes and any names come back exactly" {
+  every_byte = List.filled_by(256, n => u8(n))
+  var tree = UndoTree<List<u8>>.new([])
+  tree.record(every_byte)
+  tree.record([0])
+  marks = [("", 0), ("two\nlines", 1), ("zero\u{0}byte", 1), ("é", 2)]
+  for _, (name, number) in reverse marks { tree.set_bookmark_at(name, id(number)) }
+  bytes = tree.save(state => state)
+  reopened = UndoTree<List<u8>>.restore(bytes, state => state)
+  expect reopened.get(id(0))?.size == 0 and reopened.get(id(1)) == every_byte
+  expect reopened.bookmarks().map(mark => (mark.name[..], mark.id.number)) == marks
+  expect reopened.save(state => state) == bytes
+}
+
 unique type Handle { slot: Int }
 data Jammed { slot: Int }
 
@@ -75,7 +150,43 @@ test "saving stops at the first conversion that fails, and leaves the history as
   expect save_handles(tree) == before and tree.state().slot == 13
 }
 
-test "a failed save says which state, and why" {
+test "restoring stops at the first conversion that fails, and hands back what it had made" {
+  var converted = List<Int>()
+  _ = UndoTree<Handle>.restore(save_handles(handles()), bytes => {
+    slot = Int(bytes[0])
+    converted.push(slot)
+    if slot >= 12 { fail Jammed { slot } }
+    Handle { slot }
+  }) catch RestoreFailed(failure) {
+    expect failure.id == id(2) and failure.cause == Jammed { slot: 12 }
+    expect failure.made.map(each => (each.id, each.state.slot)) == [(id(0), 10), (id(1), 11)]
+    expect converted == [10, 11, 12]
+    return
+  }
+
+  panic("restoring didn't fail")
+}
+
+fn restore_inner(bytes: [u8]) -> UndoTree<Text> fails undotree.BadSave {
+  restore(bytes) catch RestoreFailed(_) { panic("any bytes convert") }
+}
+
+// A state that's itself a history can be damaged while the one that holds it is sound.
+test "a conversion's own refusal isn't taken for the save's" {
+  _ = UndoTree<UndoTree<Text>>.restore(
+    save(sketches()),
+    restore_inner,
+  ) catch RestoreFailed(failure) {
+    expect failure.id == id(0) and failure.made.is_empty() and failure.cause is :not_a_save
+    return
+  }
+
+  panic("restoring didn't fail")
+}
+
+test "a failed conversion says which state, and why" {
+  expect "{RestoreFailed { id: id(2), cause: Jammed { slot: 12 }, made: List<Pruned<Handle>>() }}"
+    == "state #2 couldn't be restored: slot 12 is jammed"
   expect "{SaveFailed { id: id(2), cause: Jammed { slot: 12 } }}"
     == "state #2 couldn't be saved: slot 12 is jammed"
 }

@@ -59,6 +59,14 @@ pub fn Shape.new() -> Shape {
   Shape { nodes: Map.of_pairs([(root, Node { parent: none })]), root, next_number: 1 }
 }
 
+// Starts to rebuild a shape from its root and its counters. `put_back` adds the other states.
+pub fn Shape.rooted_at(root: Id, last_visit: Int, next_number: Int, visits: Int) -> Shape {
+  proved require 0 <= root.number < next_number and 0 <= last_visit <= visits
+
+  nodes = Map.of_pairs([(root, Node { parent: none, last_visit })])
+  Shape { nodes, root, next_number, visits }
+}
+
 pub fn Shape.has(self, id: Id) -> Bool { @nodes.has(id) }
 
 pub fn Shape.parent(self, id: Id) -> Id? { (try @nodes.get(id)).parent }
@@ -82,6 +90,20 @@ pub fn Shape.add(edit self, parent: Id) -> Id {
   @visits = one_more(@visits)
   @nodes[id] = Node { parent, last_visit: @visits }
   id
+}
+
+// Adds a state whose id and rank were given out before. It has to be newer than all the others.
+pub fn Shape.put_back(edit self, id: Id, parent: Id, last_visit: Int) {
+  proved require @has(parent) and id.number < @next_number and 0 <= last_visit <= @visits
+  proved require every other: Id {
+    if @has(other) { other < id and @last_visit(other) != last_visit }
+  }
+
+  is_outranked = @redo(parent) is some(rival) and @nodes[rival].last_visit > last_visit
+  edit above = @nodes[parent]
+  above.children.push(id)
+  if not is_outranked { above.redo = id }
+  @nodes[id] = Node { parent, last_visit }
 }
 
 // Notes that the caller has climbed out of this branch, so that redo leads back into it. Nothing
