@@ -1,3 +1,4 @@
+import codec
 import undotree { Id, Protected, Pruned, RestoreFailed, SaveFailed, UndoTree, UnknownId }
 import ./by_hand { Draft, Mark, State }
 
@@ -118,6 +119,38 @@ test "any bytes and any names come back exactly" {
   expect reopened.get(id(0))?.size == 0 and reopened.get(id(1)) == every_byte
   expect reopened.bookmarks().map(mark => (mark.name[..], mark.id.number)) == marks
   expect reopened.save(state => state) == bytes
+}
+
+// The first release that could save wrote this. Every later one has to open it, so never change it.
+const version_1_save = """
+  89554e444f0d0a1a00000001000000000000013000000000000000080000000000000010000000000000000600000000
+  000000050000000000000001ffffffffffffffff00000000000000010000000000000005626c616e6b00000000000000
+  02000000000000000100000000000000100000000000000006636972636c650000000000000003000000000000000100
+  0000000000000e000000000000000000000000000000040000000000000001000000000000000f000000000000000663
+  617272c3a900000000000000060000000000000003000000000000000d00000000000000047374617200000000000000
+  030000000000000004000000000000000000000000000000020000000000000009666972737420747279000000000000
+  00020000000000000002c3a9e6456ed4
+  """
+
+test "a save from version 1 still opens" {
+  var tree = restore(codec.from_hex(version_1_save.replace("\n", "")) else panic("it's hex"))
+  expect tree.draw(state => state) == """
+    ○ #1 blank
+    ├─○ #2 circle [first try] [é]
+    ├─○ #4 carré []
+    ○ #3
+    ● #6 star
+    """
+
+  tree.go_to(id(1))
+  expect tree.redo_path() == [id(3), id(6)]
+  for name in ["first try", "é"] { tree.remove_bookmark(name) }
+  for (pruned, next) in [(3, 2), (2, 4)] {
+    tree.prune(id(pruned))
+    expect tree.redo_path() == [id(next)]
+  }
+
+  expect tree.record("next") == id(8)
 }
 
 unique type Handle { slot: Int }
