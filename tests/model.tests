@@ -19,6 +19,7 @@ type Step =
   | prune(u8)
   | prune_outside(u8)
   | prune_abandoned
+  | reopen
 
 // States are numbered in the order they were made.
 type Model {
@@ -102,6 +103,8 @@ fn numbers(ids: [Id]) -> List<Int> { ids.map(each => each.number) }
 
 fn content(state: Int) -> Text { "state {state}" }
 
+fn save(tree: UndoTree<Text>) -> List<u8> { tree.save(state => state.bytes) }
+
 // Expects `prune` to remove just the doomed states, unless the model refuses.
 fn expect_pruning(
   edit model: Model,
@@ -183,6 +186,15 @@ fn take_step(edit tree: UndoTree<Text>, edit model: Model, step: Step) {
       tips = model.redo_path() + model.bookmarks.values() + [here]
       doomed = model.kept.filter(state => not tips.any(tip => model.line(tip).has(state)))
       expect_pruning(edit model, doomed, () => tree.prune_abandoned())
+    }
+    // The model doesn't change, since no later call should be able to tell.
+    :reopen => {
+      bytes = save(tree)
+      tree = UndoTree<Text>.restore(bytes, state => state.utf8_lossy())
+      expect save(tree) == bytes
+      own_bytes = model.kept.sum(state => content(state).size)
+        + model.bookmarks.keys().sum(name => name.name.size)
+      expect bytes.size - own_bytes <= 64 * model.kept.size + 32 * model.bookmarks.size + 256
     }
   }
 }
@@ -285,10 +297,17 @@ test "it agrees with the model over long sessions" {
   run(List.filled_by(200, _ => random_step(edit rng)))
 }
 
+test "it agrees with the model over long sessions that are often reopened" {
+  set_time_limit(120s)
+  var rng = random.new(each(30..45))
+  run(List.filled_by(200, _ => if rng.below(4) == 0 { :reopen } else { random_step(edit rng) }))
+}
+
 // Only a fork with three or more branches shows which one redo falls back on, and the sessions
 // above seldom make one and then prune it.
 test "it agrees with the model as a wide fork's branches are visited and then pruned" {
   var rng = random.new(each(0..30)), steps = List<Step>(), tops = List<u8>()
+  reopens = each(false, true)
   for top in 1..16 by 3 {
     steps.extend([:record, :record, :undo, :record, :go_to(0)])
     tops.push(u8(top))
@@ -297,6 +316,7 @@ test "it agrees with the model as a wide fork's branches are visited and then pr
   rng.shuffle(edit tops)
   for top in tops {
     for _ in 0..rng.below(6) { steps.push(:go_to(u8(rng.below(16)))) }
+    if reopens { steps.push(:reopen) }
     steps.extend([:go_to(0), :prune(top)])
   }
 
