@@ -99,12 +99,25 @@ fn slide_a_window<T: Owned + Copy>(sample: Sample<T>) {
   }
 }
 
+// Nothing of the save stays behind, and a restored tree gives memory back as any other does.
+fn reopen_and_prune<T: Owned + Copy>(sample: Sample<T>) {
+  var tree = line(sample)
+  tree = UndoTree<T>.restore(tree.save(_ => List.filled(500, u8(0))), _ => sample.state) catch _ {
+    panic("a good save was refused")
+  }
+
+  check(tree, "after restore", sample.bytes)
+  tree.prune_outside(tree.current)
+  check(tree, "after restore and prune_outside", sample.bytes)
+}
+
 fn prune_in_every_way<T: Owned + Copy>(sample: Sample<T>) {
   measured(() => prune_a_line(sample))
   measured(() => prune_the_past(sample))
   measured(() => prune_one_at_a_time(sample))
   measured(() => thin_out_a_fork(sample))
   measured(() => slide_a_window(sample))
+  measured(() => reopen_and_prune(sample))
 }
 
 fn move_about() {
