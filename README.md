@@ -47,12 +47,56 @@ Each state has an `Id`, whose `number` counts up from 0 and is never reused. Not
 | Forget the past | `prune_outside(id)` | Removes all but that branch, so that `id` becomes the root. |
 | Tidy up | `prune_abandoned()` | Keeps only the current state, the bookmarked ones, their ancestors and the redo path. |
 | Explore | `root()`, `newest()`, `ids()`, `parent(id)`, `children(id)`, `undo_path()`, `redo_path()` | |
+| Save and restore | `save(to_bytes)`, `UndoTree<T>.restore(bytes, from_bytes)` | See below. |
 | Display | `rows()`, `draw(label)` | Each row has an id, a depth, a lane and its bookmarks. A state's largest branch stays in its lane, so the picture stays narrow. |
 
 Pruning that would remove the current state or a bookmarked one fails with `Protected`. Moving to, bookmarking, pruning or routing with an id that isn't in the tree fails with `UnknownId`, and `go_to_bookmark` can fail with `UnknownBookmark`. A call that fails changes nothing.
 
+## Saving and restoring
+`save` turns a history into bytes, and `restore` makes a new history from them. You supply the conversions for one state, and the package touches no disk. This program adds a state to its history each time that it runs. `stet needs --fix` lets it use the file.
+
+```stet
+import io
+import you/undotree { UndoTree }
+
+data NotText {}
+
+fn open_history(path: Path) -> UndoTree<Text> {
+  // Only a missing file starts a new history. Any other failure stops the program, so that it
+  // never saves over a file that it couldn't read.
+  bytes = io.read(path) catch io.Error { reason: :missing, .. } { return UndoTree.new("blank") }
+  UndoTree<Text>.restore(bytes, state => state.utf8() else fail NotText {})
+}
+
+fn main() {
+  path: Path = "sketch.history"
+  var history = open_history(path)
+  history.record("edit {history.size()}")
+  Console.print(history.draw(state => state))
+
+  // A crash here leaves the old file or the new one, and never a part.
+  io.save(path, history.save(state => state.bytes))
+}
+```
+
+A restored history has the same states, ids, parents, current state, bookmarks and next id, and redo takes the same branch at every fork, also after later pruning. Saving changes nothing, and saving a freshly restored history gives the same bytes, if your conversion does. A save holds nothing of pruned states' contents or removed bookmarks. It takes 64 bytes, 32 for each state and 16 for each bookmark, besides the states' bytes and the names. FORMAT.md describes it, and later releases will open it.
+
+Each way, every state is converted once, oldest first, and the first failure stops the work. `restore` checks everything else before it converts any. Each of these failures has a text to show to a person, if its `cause` does.
+
+| Failure | Means |
+|-|-|
+| `SaveFailed { id, cause }` | Your conversion failed for that state, and `cause` is your own failure. |
+| `RestoreFailed { id, cause, made }` | The same. `made` has the states before it, oldest first with their ids, so that you can release their handles. |
+| `BadSave.not_a_save` | The bytes don't begin with the format's whole opening mark. |
+| `BadSave.unknown_version(version)` | They name a version of the format that this release can't read. |
+| `BadSave.damaged` | Anything else: they're cut short, added to or changed, or they describe an impossible history. |
+
+A save is also damaged if its next id or its clock of visits is above 2^62, so a restored history has room for at least 2^62 - 1 more edits and undo steps. The checksum catches accidents, and anyone can forge one, so your `from_bytes` has to cope with any bytes.
+
+Stet doesn't let one function pass on two kinds of `RestoreFailed`, or of `SaveFailed`. So if yours handles histories of different types, catch those there.
+
 ## Memory and time
-The tree stores whole states, so for large documents store a handle, or a `Frozen` value that shares its parts. A state needn't be copyable, but it can't hold a borrow or be a `must finish` type. Each kind of pruning returns the states that it removed, so that you can release their handles. The package doesn't save a tree to disk.
+The tree stores whole states, so for large documents store a handle, or a `Frozen` value that shares its parts. A state needn't be copyable, but it can't hold a borrow or be a `must finish` type. Each kind of pruning returns the states that it removed, so that you can release their handles.
 
 Nothing is ever dropped for you. To keep 100 undos, do this after each `record`:
 
@@ -65,6 +109,8 @@ _ = history.prune_outside(oldest) catch Protected(_) {}  // A bookmark holds on 
 With Ints as states, each took about 130 bytes, or about 300 after heavy pruning. A state that holds a large array in place can take five times its size, and is slower to prune, unless you put it in a `Box`. Your program can use pruned memory again, but a few scattered survivors can keep it from going back to the system: when one branch in 100 was kept, that came to 1,700 bytes a state.
 
 Recording, undoing, redoing and reading take constant or logarithmic time. A route, a jump, a chronological step, `undo_path` and `redo_path` take time for each state on the way. `prune` and `prune_outside` look at the states that they'd remove, the bookmarks, and the pruned state's siblings, but `prune_outside` of a recent state is refused without looking at the past. A prune that leaves the tree at under half of its peak also moves the survivors to smaller tables. `prune_abandoned` and the display calls look at the whole tree.
+
+Saving or restoring a million small states took under a second, whatever the tree's shape. While they work, both calls hold a copy of every state's bytes, besides the save itself. Restoring takes time and memory in keeping with the bytes that it's given, whatever counts or ids they state.
 
 ## What's proved
 - Only pruning loses a state, and no call changes one. An id is never reused, and a pruned id never finds anything again.

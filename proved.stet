@@ -1,7 +1,8 @@
 // Laws about several calls. This file is only here for its proofs, and users can't import it.
 import sorted
+import ./tree/format
 import ./tree/shape
-import ./undotree { Id, UndoTree, is_ascending }
+import ./undotree { BadSave, Id, UndoTree, is_ascending }
 
 // Redo straight after undo returns to the same place.
 pub fn undo_then_redo(edit tree: UndoTree<Text>) {
@@ -103,6 +104,56 @@ proof fn keeps_redos(before: UndoTree<Text>, after: UndoTree<Text>, start: Id) {
   prove after.redo_from(start) == before.redo_from(start)
 
   if before.redo_from(start) is some(child) { keeps_redos(before, after, child) }
+}
+
+// Reopening a history gives it back as it was, and is only refused if a counter is past its limit.
+pub fn reopen(tree: UndoTree<Text>) -> UndoTree<Text> {
+  claim if succeeds { result.has_same_outline(tree) }
+  claim if tree.has_room() { never (fails BadSave(_)) }
+
+  bytes = tree.save(state => state.bytes)
+  reopened = restore(bytes)
+  prove every saved: format.Save {
+    if tree.is_described_by(saved) and reopened.is_described_by(saved) {
+      reopened.has_same_outline(tree)
+    }
+  } by {
+    reopened.save_settles_outline(tree, saved)
+  }
+
+  reopened
+}
+
+// A save that's cut short, has bytes added or has any one byte changed is always refused.
+pub fn restore_cut_short(tree: UndoTree<Text>, size: Size) -> Bool {
+  claim if succeeds { result }
+
+  bytes = tree.save(state => state.bytes)
+  size >= bytes.size or is_refused(bytes[..size])
+}
+
+pub fn restore_with_more(tree: UndoTree<Text>, more: [u8]) -> Bool {
+  claim if succeeds { result }
+
+  bytes = tree.save(state => state.bytes)
+  more.is_empty() or is_refused(bytes + more)
+}
+
+pub fn restore_changed(tree: UndoTree<Text>, at: Size, byte: u8) -> Bool {
+  claim if succeeds { result }
+
+  var bytes = tree.save(state => state.bytes)
+  if at >= bytes.size or bytes[at] == byte { return true }
+  proof format.change_shows(bytes, at, byte)
+  bytes[at] = byte
+  is_refused(bytes)
+}
+
+fn is_refused(bytes: [u8]) -> Bool {
+  claim if not format.is_intact(bytes) { result }
+
+  _ = restore(bytes) catch problem { return problem is BadSave(_) }
+  false
 }
 
 pub type Call =

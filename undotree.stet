@@ -364,7 +364,7 @@ pub fn UndoTree.bookmark(self, name: Str) -> Id? { @marks.get(name) }
 
 // Returns every bookmark, sorted by the bytes of its name.
 pub fn UndoTree.bookmarks(self) -> List<Bookmark> {
-  claim result.size == @marks.size
+  claim result.size == @marks.size and saves.are_in_order(result)
   claim every mark: Bookmark { result.has(mark) == (@bookmark(mark.name) == mark.id) }
 
   var all = @marks.map((name, id) => Bookmark { name, id })
@@ -616,30 +616,74 @@ pub fn UndoTree.draw<T: Owned, E>(self, label: fn(T) -> Text fails E) -> Text fa
 // oldest first, and the first failure stops the work.
 pub fn UndoTree.save<T: Owned, E>(self, to_bytes: fn(T) -> List<u8> fails E) -> List<u8>
     fails SaveFailed<E> {
+  claim if succeeds {
+    any saved: Save {
+      format.is_encoding(result, saved) and @is_described_by(saved)
+    }
+  }
+
+  ids = @ids()
   var states = List<SavedState>()
-  for id in @ids() {
+  for done, id in ids {
+    invariant states.size == done
+    invariant every at, each in states { each.id == ids[at] and saves.is_in(each, @shape) }
+
     state = @get(id) else panic("every id has a state")
     bytes = to_bytes(state) catch cause { fail SaveFailed { id, cause } }
     states.push(saves.describe(@shape, id, bytes))
   }
 
-  format.encode(Save {
+  saved = Save {
     next_number: @shape.next_number,
     visits: @shape.visits,
     current: @current,
     states,
     bookmarks: @bookmarks(),
-  })
+  }
+
+  prove every id: Id {
+    if @shape.has(id) { ids.has(id) }
+  }
+
+  prove every at, id in ids { saved.states[at].id == id }
+  prove saves.lists(saved.states, @shape)
+  prove @is_described_by(saved)
+  format.encode(saved)
 }
 
 // Makes a new history from what `save` returned. Everything else is checked first, and then each
 // state is converted once, oldest first. The first failure stops the work.
 pub fn UndoTree.restore<T: Owned, E>(bytes: [u8], from_bytes: fn([u8]) -> T fails E) -> UndoTree<T>
     fails BadSave | RestoreFailed<T, E> {
+  claim every saved: Save {
+    if succeeds and format.is_encoding(bytes, saved) { result.is_described_by(saved) }
+  }
+
+  claim if succeeds { result.has_room() }
+
+  // It refuses all bytes that aren't intact, and no save of a tree that has room to carry on.
+  claim (fails BadSave.not_a_save) == not format.has_mark(bytes)
+  claim (fails BadSave.unknown_version(_)) == format.names_other_version(bytes)
+  claim if not format.is_intact(bytes) { fails BadSave(_) }
+  claim every saved: Save {
+    every original: Shape {
+      if format.is_encoding(bytes, saved)
+          and saves.describes(saved, original)
+          and saves.has_room(original) {
+        never (fails BadSave(_))
+      }
+    }
+  }
+
   saved = format.decode(bytes)
   links = saves.rebuild(saved)
   var states = SortedMap<Id, T>.new()
-  for each in saved.states {
+  for done, each in saved.states {
+    invariant states.is_valid()
+    invariant every id: Id {
+      states.has(id) == saved.states[..done].any(made => made.id == id)
+    }
+
     state = from_bytes(each.bytes) catch cause {
       fail RestoreFailed { id: each.id, cause, made: take_states(edit states, ids_in(states)) }
     }
@@ -804,6 +848,44 @@ pub spec fn UndoTree.differs_only_in_bookmark(self, other: UndoTree<T>, name: St
     and identical(@shape, other.shape)
     and @current == other.current
     and every each: Text { each == name or @bookmark(each) == other.bookmark(each) }
+}
+
+// Whether a save has all that there is to this tree, leaving aside the states' own bytes.
+internal spec fn UndoTree.is_described_by(self, saved: Save) -> Bool {
+  saves.describes(saved, @shape) and saved.current == @current and every mark: Bookmark {
+    saved.bookmarks.has(mark) == (@bookmark(mark.name) == mark.id)
+  }
+}
+
+// Whether the counters are low enough for a save of this tree to be restored.
+pub spec fn UndoTree.has_room(self) -> Bool { saves.has_room(@shape) }
+
+// Whether two trees have the same ids, parents, order of visits, counters, current state and
+// bookmarks. That's all that a call's answer depends on, apart from the states themselves.
+pub spec fn UndoTree.has_same_outline(self, other: UndoTree<T>) -> Bool {
+  @shape.is_same_as(other.shape)
+    and @current == other.current
+    and (every id: Id { @redo_from(id) == other.redo_from(id) })
+    and every name: Text { @bookmark(name) == other.bookmark(name) }
+}
+
+// Two trees that have the same save differ in nothing but their states' own contents.
+internal proof fn UndoTree.save_settles_outline(self, other: UndoTree<T>, saved: Save) {
+  require @is_described_by(saved) and other.is_described_by(saved)
+  claim @has_same_outline(other)
+
+  saves.settles_shape(saved, @shape, other.shape)
+  prove every id: Id { @redo_from(id) == other.redo_from(id) } by {
+    @shape.has_same_redo(other.shape, id)
+  }
+
+  prove every name: Text {
+    if @bookmark(name) is some(id) { saved.bookmarks.has(Bookmark { name, id }) }
+  }
+
+  prove every name: Text {
+    if other.bookmark(name) is some(id) { saved.bookmarks.has(Bookmark { name, id }) }
+  }
 }
 
 // Whether these ids are in the order that they were made, with none repeated.

@@ -19,13 +19,14 @@ import you/undotree { UndoTree }
 data Sketch { title: Text, zoom: F64, layers: Map<Text, Int> = Map() }
 unique type Handle { slot: Int }
 
-fn use_every_call<T: Owned>(take first: T, take second: T, take third: T) {
+fn use_every_call<T: Owned>(take first: T, take second: T, take third: T, make: fn() -> T) {
   var history = UndoTree<T>.new(first)
   tried = history.record(second)
   history.set_bookmark("first try")
   history.undo()
   kept = history.record(third)
   history.set_bookmark_at("best", kept)
+  history = UndoTree<T>.restore(history.save(_ => []), _ => make())
   history.earlier()
   history.later()
   history.go_to_bookmark("first try")
@@ -43,8 +44,8 @@ fn use_every_call<T: Owned>(take first: T, take second: T, take third: T) {
 fn sketch(title: Str) -> Sketch { Sketch { title, zoom: 1.0 } }
 
 fn main() {
-  use_every_call(sketch("blank"), sketch("circle"), sketch("square"))
-  use_every_call(Handle { slot: 0 }, Handle { slot: 1 }, Handle { slot: 2 })
+  use_every_call(sketch("blank"), sketch("circle"), sketch("square"), () => sketch("back"))
+  use_every_call(Handle { slot: 0 }, Handle { slot: 1 }, Handle { slot: 2 }, () => Handle { slot: 3 })
 }
 END
 stet release

@@ -42,7 +42,7 @@ pub type Shape {
   // The table is shrunk before more nodes have left it than remain.
   claim 0 <= @removed_since_shrink <= @nodes.size
   // No two branches have the same rank, and redo leads to the child with the highest.
-  claim every _, node in @nodes { node.last_visit <= @visits }
+  claim every _, node in @nodes { 0 <= node.last_visit <= @visits }
   claim every a: Id {
     every b: Id {
       if @nodes.has(a) and @nodes.has(b) and a != b { rank(@nodes, a) != rank(@nodes, b) }
@@ -62,6 +62,8 @@ pub fn Shape.new() -> Shape {
 // Starts to rebuild a shape from its root and its counters. `put_back` adds the other states.
 pub fn Shape.rooted_at(root: Id, last_visit: Int, next_number: Int, visits: Int) -> Shape {
   proved require 0 <= root.number < next_number and 0 <= last_visit <= visits
+  claim result.root == root and result.next_number == next_number and result.visits == visits
+  claim result.last_visit(root) == last_visit and every id: Id { result.has(id) == (id == root) }
 
   nodes = Map.of_pairs([(root, Node { parent: none, last_visit })])
   Shape { nodes, root, next_number, visits }
@@ -97,6 +99,14 @@ pub fn Shape.put_back(edit self, id: Id, parent: Id, last_visit: Int) {
   proved require @has(parent) and id.number < @next_number and 0 <= last_visit <= @visits
   proved require every other: Id {
     if @has(other) { other < id and @last_visit(other) != last_visit }
+  }
+
+  claim @root == old @root and @next_number == old @next_number and @visits == old @visits
+  claim @parent(id) == parent and @last_visit(id) == last_visit
+  claim every other: Id { @has(other) == (other == id or (old self).has(other)) }
+  claim every other: Id { other == id or @parent(other) == (old self).parent(other) }
+  claim every other: Id {
+    other == id or @last_visit(other) == (old self).last_visit(other)
   }
 
   is_outranked = @redo(parent) is some(rival) and @nodes[rival].last_visit > last_visit
@@ -350,6 +360,19 @@ pub spec fn Shape.has_same_links(self, other: Shape) -> Bool {
   @root == other.root and @next_number == other.next_number and every id: Id {
     @has(id) == other.has(id) and @parent(id) == other.parent(id)
   }
+}
+
+// Whether two shapes also have the same order of visits, and so can't be told apart.
+pub spec fn Shape.is_same_as(self, other: Shape) -> Bool {
+  @has_same_links(other)
+    and @visits == other.visits
+    and every id: Id { @last_visit(id) == other.last_visit(id) }
+}
+
+// Redo needn't be saved, since the order of visits settles it.
+pub proof fn Shape.has_same_redo(self, other: Shape, id: Id) {
+  require @is_same_as(other)
+  claim @redo(id) == other.redo(id)
 }
 
 // Whether these ids are in the order that they were made, with none repeated.
