@@ -109,7 +109,11 @@ proof fn keeps_redos(before: UndoTree<Text>, after: UndoTree<Text>, start: Id) {
 // Reopening a history gives it back as it was, and is only refused if a counter is past its limit.
 pub fn reopen(tree: UndoTree<Text>) -> UndoTree<Text> {
   claim if succeeds { result.has_same_outline(tree) }
-  claim if tree.has_room() { never (fails BadSave(_)) }
+  claim if succeeds {
+    every id: Id { result.get(id) == tree.get(id) }
+  }
+
+  claim succeeds == tree.has_room()
 
   bytes = tree.save(state => state.bytes)
   reopened = restore(bytes)
@@ -126,21 +130,21 @@ pub fn reopen(tree: UndoTree<Text>) -> UndoTree<Text> {
 
 // A save that's cut short, has bytes added or has any one byte changed is always refused.
 pub fn restore_cut_short(tree: UndoTree<Text>, size: Size) -> Bool {
-  claim if succeeds { result }
+  claim succeeds and result
 
   bytes = tree.save(state => state.bytes)
   size >= bytes.size or is_refused(bytes[..size])
 }
 
 pub fn restore_with_more(tree: UndoTree<Text>, more: [u8]) -> Bool {
-  claim if succeeds { result }
+  claim succeeds and result
 
   bytes = tree.save(state => state.bytes)
   more.is_empty() or is_refused(bytes + more)
 }
 
 pub fn restore_changed(tree: UndoTree<Text>, at: Size, byte: u8) -> Bool {
-  claim if succeeds { result }
+  claim succeeds and result
 
   var bytes = tree.save(state => state.bytes)
   if at >= bytes.size or bytes[at] == byte { return true }

@@ -622,11 +622,24 @@ pub fn UndoTree.save<T: Owned, E>(self, to_bytes: fn(T) -> List<u8> fails E) -> 
     }
   }
 
+  // Whatever mentions `to_bytes` is only about conversions that have no effects.
+  claim if fails SaveFailed(failure) { @get(failure.id) is some(state) and to_bytes(state) fails }
+  claim if succeeds {
+    any saved: Save {
+      format.is_encoding(result, saved) and every each in saved.states {
+        @get(each.id) is some(state) and to_bytes(state) returns bytes and bytes == each.bytes
+      }
+    }
+  }
+
   ids = @ids()
   var states = List<SavedState>()
   for done, id in ids {
     invariant states.size == done
     invariant every at, each in states { each.id == ids[at] and saves.is_in(each, @shape) }
+    invariant every each in states {
+      @get(each.id) is some(state) and to_bytes(state) returns bytes and bytes == each.bytes
+    }
 
     state = @get(id) else panic("every id has a state")
     bytes = to_bytes(state) catch cause { fail SaveFailed { id, cause } }
@@ -661,6 +674,31 @@ pub fn UndoTree.restore<T: Owned, E>(bytes: [u8], from_bytes: fn([u8]) -> T fail
 
   claim if succeeds { result.has_room() }
 
+  // A failed conversion hands back every state before it, oldest first and only once.
+  claim every saved: Save {
+    if fails RestoreFailed(failure) and format.is_encoding(bytes, saved) {
+      is_ascending(failure.made.map(each => each.id)) and every id: Id {
+        failure.made.any(each => each.id == id)
+          == (id < failure.id and saved.states.any(each => each.id == id))
+      }
+    }
+  }
+
+  // Whatever mentions `from_bytes` is only about conversions that have no effects.
+  claim every saved: Save {
+    if fails RestoreFailed(failure) and format.is_encoding(bytes, saved) {
+      any each in saved.states { each.id == failure.id and from_bytes(each.bytes) fails }
+    }
+  }
+
+  claim every saved: Save {
+    if succeeds and format.is_encoding(bytes, saved) {
+      every each in saved.states {
+        from_bytes(each.bytes) returns state and identical(result.get(each.id), some(state))
+      }
+    }
+  }
+
   // It refuses all bytes that aren't intact, and no save of a tree that has room to carry on.
   claim (fails BadSave.not_a_save) == not format.has_mark(bytes)
   claim (fails BadSave.unknown_version(_)) == format.names_other_version(bytes)
@@ -682,6 +720,10 @@ pub fn UndoTree.restore<T: Owned, E>(bytes: [u8], from_bytes: fn([u8]) -> T fail
     invariant states.is_valid()
     invariant every id: Id {
       states.has(id) == saved.states[..done].any(made => made.id == id)
+    }
+
+    invariant every made in saved.states[..done] {
+      from_bytes(made.bytes) returns back and identical(states.get(made.id), some(back))
     }
 
     state = from_bytes(each.bytes) catch cause {

@@ -14,19 +14,30 @@ stet new . tool empty
 rm -f src/*.tests
 stet add "$package" you/undotree
 cat > src/main.stet <<'END'
-import you/undotree { UndoTree }
+import json { Json }
+import you/undotree { RestoreFailed, UndoTree }
 
 data Sketch { title: Text, zoom: F64, layers: Map<Text, Int> = Map() }
+Sketch is Json
 unique type Handle { slot: Int }
 
-fn use_every_call<T: Owned>(take first: T, take second: T, take third: T, make: fn() -> T) {
+fn use_every_call<T: Owned, E>(
+  take first: T,
+  take second: T,
+  take third: T,
+  to_bytes: fn(T) -> List<u8>,
+  from_bytes: fn([u8]) -> T fails E,
+) {
   var history = UndoTree<T>.new(first)
   tried = history.record(second)
   history.set_bookmark("first try")
   history.undo()
   kept = history.record(third)
   history.set_bookmark_at("best", kept)
-  history = UndoTree<T>.restore(history.save(_ => []), _ => make())
+  history = UndoTree<T>.restore(history.save(to_bytes), from_bytes) catch RestoreFailed(failure) {
+    panic("only {failure.made.size} states were restored")
+  }
+
   history.earlier()
   history.later()
   history.go_to_bookmark("first try")
@@ -44,8 +55,26 @@ fn use_every_call<T: Owned>(take first: T, take second: T, take third: T, make: 
 fn sketch(title: Str) -> Sketch { Sketch { title, zoom: 1.0 } }
 
 fn main() {
-  use_every_call(sketch("blank"), sketch("circle"), sketch("square"), () => sketch("back"))
-  use_every_call(Handle { slot: 0 }, Handle { slot: 1 }, Handle { slot: 2 }, () => Handle { slot: 3 })
+  use_every_call(
+    sketch("blank"),
+    sketch("circle"),
+    sketch("square"),
+    state => json.encode(state).bytes,
+    bytes => json.decode<Sketch>(bytes.utf8_lossy()),
+  )
+
+  // One of these conversions could panic, and the other has an effect.
+  var last_slot = 2
+  use_every_call(
+    Handle { slot: 0 },
+    Handle { slot: 1 },
+    Handle { slot: 2 },
+    handle => [u8(handle.slot)],
+    _ => {
+      last_slot += 1
+      Handle { slot: last_slot }
+    },
+  )
 }
 END
 stet release
