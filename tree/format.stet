@@ -327,14 +327,6 @@ pub proof fn change_shows(bytes: [u8], at: Int, byte: u8) {
   require is_intact(bytes) and 0 <= at < bytes.size and byte != bytes[at]
   claim not is_intact(bytes.with_item_at(at, byte))
 
-  changed = bytes.with_item_at(at, byte)
   end = bytes.size - 4
-  if at < end {
-    prove changed[..end] == bytes[..end].with_item_at(at, byte)
-    prove changed[end..] == bytes[end..]
-    crc.crc32_shows_change(0, bytes[..end], at, byte)
-  } else {
-    prove changed[..end] == bytes[..end]
-    big_endian_order(changed[end..], bytes[end..])
-  }
+  if at < end { crc.crc32_shows_change(0, bytes[..end], at, byte) }
 }
