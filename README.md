@@ -121,19 +121,27 @@ Saving or restoring a million small states took under a second, whatever the tre
 - The current state and every bookmarked state always exist. `prune` and `prune_outside` of a known id are refused exactly when they would remove one, and then change nothing. The refusal names the current state if that's in the way, and otherwise a bookmark that is.
 - Pruning removes exactly the states that the table says, and returns each once, oldest first. The others keep their parents, apart from a new root. `prune_abandoned` leaves the undo and redo paths as they were.
 - A route goes one parent at a time up to the nearest common ancestor, and one child at a time down to its end.
-- `ids`, `children` and `branch` list exactly the right states, oldest first, `bookmarks` lists each bookmark once, and `rows` has one row for each state.
-- Every call ends, and none panics, unless a counter is full. That takes 2^63 edits and undo steps, counting those inside jumps, or 2^48 states. It's checked at run time.
+- `ids`, `children` and `branch` list exactly the right states, oldest first, `bookmarks` lists each bookmark once, in the order of their names, and `rows` has one row for each state.
+- Saving and then restoring gives the same states, ids, parents, current state, bookmarks, next id and order of visits, and the same redo at every fork. It's only refused if a counter is above 2^62.
+- Whatever bytes you restore, you get a failure, or a history for which all of the above holds.
+- A save that's cut short, has bytes added or has any one byte changed is refused. Bytes are called not a save exactly when they lack the opening mark, and of an unknown version exactly when they name one.
+- When a conversion fails, the failure has the id of a state whose conversion does fail. A failed restore of a good save hands back just the ids before that one, oldest first, and each once.
+- Every call ends, and none panics, unless a counter is full. That takes 2^63 edits and undo steps, counting those inside jumps, or as few as 2^62 - 1 after a restore, or 2^48 states. It's checked at run time.
 
 ### Where the proofs stop
-They're checked for states of Text. Those about a single call are checked for Int too, apart from the one that rules out panics. They don't cover running out of memory, how long a call takes, or the `label` that you pass to `draw`. They rely on the claims of Stet's own libraries.
+They're checked for states of Text. Those about a single call are checked for Int too, apart from the one that rules out panics. They don't cover running out of memory, how long a call takes, or the `label` and the conversions that you pass in. Those about saving and then restoring are for a conversion between a Text and its bytes. They rely on the claims of Stet's own libraries.
 
 `stet add` still mentions some calls of `panic`, and loops that may not terminate, since it counts them without using the claims that rule them out. `stet prove proved.stet` here proves those claims. A program's `must terminate` doesn't use them either, so it stops a release that uses this package. Put `claim terminates` on your own functions instead. `must not panic` stops a release too, since a counter could fill.
 
 Your own release proves some of the package's claims again, for your type of state, which can take a minute the first time.
 
 ## What's only tested
-- A slow model of the spec checks every call after each step of many sessions. It, and some examples, are all that check the order of `bookmarks`, which of several bookmarks a refusal names, the id or name in other calls' failures, the order of the rows, their lanes, depths and bookmarks, and the drawing. Examples check each failure's text, and the drawing is tried with every character.
-- test/memory.stet counts the bytes that a tree holds as it grows, moves, is pruned and loses bookmarks. In those runs, with Ints as states, it stays under 450 for each state and 250 for each bookmark, plus 64 KB. It also runs with Texts, and with arrays of 1 KB and 64 KB.
+- A slow model of the spec checks every call after each step of many sessions. It, and some examples, are all that check which of several bookmarks a refusal names, the id or name in other calls' failures, the order of the rows, their lanes, depths and bookmarks, and the drawing. Examples check each failure's text, and the drawing is tried with every character.
+- The model's sessions also reopen their history, which is what checks that later calls answer as the original's would, that saving again gives the same bytes, and a save's size.
+- Examples check that each state is converted once, in order, and none after a failure or before a refusal. They also check the cause and the states in a failure, the version in a refusal, that a save is as FORMAT.md says and has nothing that was removed, that each kind of impossible history is refused, and that a save from version 1 still opens.
+- test/large_saves.stet saves and restores a million states in several shapes, with limits on time and memory.
+- test/readme_saves_to_disk.sh runs the program above that saves to disk.
+- test/memory.stet counts the bytes that a tree holds as it grows, moves, is pruned, is restored and loses bookmarks. In those runs, with Ints as states, it stays under 450 for each state and 250 for each bookmark, plus 64 KB. It also runs with Texts, and with arrays of 1 KB and 64 KB.
 - test/large.stet runs deep, wide and forking trees of a million states.
 - test/recent.stet checks that calls about recent states don't slow down as the past grows.
 - test/every_call_is_proved.sh checks that no public call is left out of the proof that none panics or hangs.
