@@ -129,7 +129,7 @@ Saving or restoring a million small states took under a second, whatever the tre
 - Every call ends, and none panics, unless a counter is full. That takes 2^63 edits and undo steps, counting those inside jumps, or as few as 2^62 - 1 after a restore, or 2^48 states. It's checked at run time.
 
 ### Where the proofs stop
-They're checked for states of Text. Those about a single call are checked for Int too, apart from the one that rules out panics. They don't cover running out of memory, how long a call takes, or the `label` and the conversions that you pass in. Those about saving and then restoring are for a conversion between a Text and its bytes. They rely on the claims of Stet's own libraries.
+They're checked for states of Text. Those about a single call are checked for Int too, apart from the one that rules out panics. They don't cover running out of memory, how long a call takes, or the `label` and the conversions that you pass in. Those about saving and then restoring are for a conversion between a Text and its bytes, and none says what a conversion that has effects returns or when it fails. They rely on the claims of Stet's own libraries.
 
 `stet add` still mentions some calls of `panic`, and loops that may not terminate, since it counts them without using the claims that rule them out. `stet prove proved.stet` here proves those claims. A program's `must terminate` doesn't use them either, so it stops a release that uses this package. Put `claim terminates` on your own functions instead. `must not panic` stops a release too, since a counter could fill.
 
