@@ -7,15 +7,15 @@ project=$(mktemp -d)
 trap 'rm -rf "$project"' EXIT
 cd "$project"
 
-stet new . tool empty
-rm -f src/*.tests
-stet add "$package" you/undotree
-sed -n '/^import io$/,/^```$/p' "$package/README.md" | sed '$d' > src/main.stet
-stet needs --fix
-stet build
+# `stet add` would spend a minute on proofs, and test/release_as_a_user.sh already tries it.
+mkdir tree example
+cp "$package/package.stet" "$package/undotree.stet" .
+cp "$package"/tree/*.stet tree
+sed -n '/^import io$/,/^```$/p' "$package/README.md" | sed '$d; s|you/undotree|undotree|' > example/main.stet
+stet build example/main.stet -o main
 
-tmp/main > /dev/null
-tmp/main > printed
+./main > /dev/null
+./main > printed
 diff - printed <<'END'
 ○ #0 blank
 ○ #1 edit 1
@@ -26,7 +26,7 @@ END
 printf x >> sketch.history
 cp sketch.history damaged
 status=0
-tmp/main 2> complaint || status=$?
+./main 2> complaint || status=$?
 test "$status" = 1
 grep 'this saved history is damaged' complaint
 cmp damaged sketch.history
