@@ -1,10 +1,12 @@
 # Notes
 
 ## Open questions about the spec
-- **Should saving fail if a counter is past the limit for restoring?** Taken as no, since the ticket
-  only lets a conversion fail a save. Any limit has this edge: a save that's written by hand with a
-  counter just under it restores and works, but its later saves are refused as damaged. A history
-  that began with `new` would take over a century to get there.
+- **What should a trim do when a bookmarked state's turn comes?** The ticket only spares the current
+  state, but SPEC.md and rule 5 say that pruning which would remove a bookmarked one is refused and
+  changes nothing. So that trim is refused, and every other is as the ticket says. The cost is that
+  a bookmark on an old state lets the history grow past its limit, until it's moved or removed.
+  Passing over bookmarked states would hold the size down better, but would remove newer states
+  that the ticket's order keeps.
 
 ## Rules that must always hold
 1. I never lose a state, or find it changed, unless I prune it.
@@ -23,10 +25,18 @@
    calls just as the original would have.
 10. Whatever bytes I restore, I get a failure, or a history that keeps all of these rules. My
     program never crashes or hangs.
+11. Trimming removes no more states than the limit calls for, and I get each removed state back
+    exactly once.
+12. What's left after a trim is one tree. Every survivor keeps its id, its contents and, apart from
+    a new root, its parent.
 
 ## Other rules that a user would notice
 - Recording always adds a state, even one that's equal to the current state.
 - Any text is a bookmark's name, including the empty text, and names are compared byte for byte.
+- A trim is a way of pruning. It takes the oldest state, other than the current one, that has no
+  children left or is the root with just one, and repeats that until the history is within the
+  limit. A limit below 1 counts as 1. It isn't a visit, and the limit isn't remembered or saved.
+- Saving never fails because of a counter, even one that's too high for the save to be restored.
 - When the branch that redo would take is pruned, redo takes the last visited of those that are left.
 - In the rows and the drawing, side branches come oldest first. If a state's largest branches are
   the same size, the newest of them stays in its lane.
