@@ -46,6 +46,7 @@ Each state has an `Id`, whose `number` counts up from 0 and is never reused. Not
 | Remove a branch | `prune(id)` | Removes the state and its descendants, which `branch(id)` lists. |
 | Forget the past | `prune_outside(id)` | Removes all but that branch, so that `id` becomes the root. |
 | Tidy up | `prune_abandoned()` | Keeps only the current state, the bookmarked ones, their ancestors and the redo path. |
+| Cap the size | `trim(limit)` | Removes the oldest states that can go, until no more than `limit` are left. |
 | Explore | `root()`, `newest()`, `ids()`, `parent(id)`, `children(id)`, `undo_path()`, `redo_path()` | |
 | Save and restore | `save(to_bytes)`, `UndoTree<T>.restore(bytes, from_bytes)` | See below. |
 | Display | `rows()`, `draw(label)` | Each row has an id, a depth, a lane and its bookmarks. A state's largest branch stays in its lane, so the picture stays narrow. |

@@ -174,8 +174,11 @@ pub type Call =
   | prune(Id)
   | prune_outside(Id)
   | prune_abandoned
+  | trim(Int)
 
-spec fn prunes(call: Call) -> Bool { call is :prune(_) | :prune_outside(_) | :prune_abandoned }
+spec fn prunes(call: Call) -> Bool {
+  call is :prune(_) | :prune_outside(_) | :prune_abandoned | :trim(_)
+}
 
 spec fn changes_bookmarks(call: Call) -> Bool {
   call is :set_bookmark(_) | :set_bookmark_at(_, _) | :remove_bookmark(_)
@@ -266,6 +269,7 @@ fn make_call(edit tree: UndoTree<Text>, call: Call) {
     :prune(id) => _ = tree.prune(id)
     :prune_outside(id) => _ = tree.prune_outside(id)
     :prune_abandoned => _ = tree.prune_abandoned()
+    :trim(limit) => _ = tree.trim(limit)
   }
 }
 

@@ -16,6 +16,7 @@ import ./tree/routes
 import ./tree/saves
 import ./tree/selections
 import ./tree/shape { Shape }
+import ./tree/trimming
 
 pub type Id = shape.Id
 pub type Route = routes.Route
@@ -458,6 +459,16 @@ pub fn UndoTree.prune_abandoned(edit self) -> ignorable List<Pruned<T>> {
   doomed = selections.off_the_way_to(@shape, tips)
   proof @shape.is_within_root(@current)
   @remove(doomed, @shape.root)
+}
+
+// Removes states until no more than `limit` are left, or just one if that's below 1. Each time it
+// takes the oldest, other than the current one, that has no children left or is the root with just
+// one. Returns those states, oldest first. It's refused if any of them has a bookmark.
+pub fn UndoTree.trim(edit self, limit: Int) -> ignorable List<Pruned<T>> fails Protected {
+  if @size() <= max(limit, 1) { return [] }
+  trim = trimming.down_to(@shape, @ids(), @current, max(limit, 1))
+  @check_unprotected(id => trim.doomed.has(id))
+  @remove(trim.doomed, trim.root)
 }
 
 fn UndoTree.check_unprotected(self, is_doomed: pure fn(Id) -> Bool) fails Protected {
