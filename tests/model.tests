@@ -19,6 +19,7 @@ type Step =
   | prune(u8)
   | prune_outside(u8)
   | prune_abandoned
+  | trim(u8)
   | reopen
 
 // States are numbered in the order they were made.
@@ -66,6 +67,22 @@ fn Model.redo_path(self) -> List<Int> {
   var path = List<Int>()
   while @last_visited_child(path.last() else @current()) is some(child) { path.push(child) }
   path
+}
+
+// Returns the states that a trim would remove, oldest first, by taking them from a copy one by one.
+fn Model.trimmed(self, limit: Int) -> List<Int> {
+  var rest = copy self
+  while rest.kept.size > max(limit, 1) {
+    next = rest.kept.filter(state => rest.can_trim(state)).min() else panic("one can always go")
+    rest.kept.retain(state => state != next)
+  }
+
+  @kept.filter(state => not rest.kept.has(state))
+}
+
+fn Model.can_trim(self, state: Int) -> Bool {
+  children = @children(state)
+  state != @current() and (children.is_empty() or (@parent(state) is none and children.size == 1))
 }
 
 // Moves to a state, and returns false if there's no such state.
@@ -187,6 +204,12 @@ fn take_step(edit tree: UndoTree<Text>, edit model: Model, step: Step) {
       doomed = model.kept.filter(state => not tips.any(tip => model.line(tip).has(state)))
       expect_pruning(edit model, doomed, () => tree.prune_abandoned())
     }
+    // The limit is anything from -1 to one more than the tree's size.
+    :trim(choice) => {
+      limit = model.kept.size + 1 - Int(choice) % (model.kept.size + 3)
+      doomed = model.trimmed(limit)
+      expect_pruning(edit model, doomed, () => tree.trim(limit))
+    }
     // The model doesn't change, since no later call should be able to tell.
     :reopen => {
       bytes = save(tree)
@@ -301,6 +324,39 @@ test "it agrees with the model over long sessions that are often reopened" {
   set_time_limit(120s)
   var rng = random.new(each(30..45))
   run(List.filled_by(200, _ => if rng.below(4) == 0 { :reopen } else { random_step(edit rng) }))
+}
+
+// Most of these trims take a few states at most, so that the tree can grow between them.
+test "it agrees with the model over long sessions that are often trimmed" {
+  set_time_limit(120s)
+  var rng = random.new(each(45..75))
+  run(List.filled_by(200, _ => match rng.below(100) {
+    0..=7 => :trim(u8(rng.below(5)))
+    8 => :trim(u8(rng.below(256)))
+    9..=11 => :reopen
+    else => random_step(edit rng)
+  }))
+}
+
+test "it agrees with the model on every trim of every tree of six states" {
+  set_time_limit(120s)
+  var grown = UndoTree<Text>.new(content(0)), grown_model = Model {}
+  for state in 1..6 {
+    for step in [Step.go_to(u8(each(0..state))), :record] {
+      take_step(edit grown, edit grown_model, step)
+    }
+  }
+
+  for current in 0..6 {
+    for choice in 0..9 {
+      var tree = copy grown, model = copy grown_model
+      for step in [Step.go_to(u8(current)), :trim(u8(choice))] {
+        take_step(edit tree, edit model, step)
+      }
+
+      compare(tree, model)
+    }
+  }
 }
 
 // Only a fork with three or more branches shows which one redo falls back on, and the sessions
