@@ -99,6 +99,16 @@ fn slide_a_window<T: Owned + Copy>(sample: Sample<T>) {
   }
 }
 
+fn trim_and_carry_on<T: Owned + Copy>(sample: Sample<T>) {
+  var tree = line(sample)
+  for n in 0..1000 {
+    tree.trim(100)
+    check(tree, "while keeping 100 states", sample.bytes)
+    if n % 3 == 0 { tree.undo() }
+    tree.record(sample.state)
+  }
+}
+
 // Nothing of the save stays behind, and a restored tree gives memory back as any other does.
 fn reopen_and_prune<T: Owned + Copy>(sample: Sample<T>) {
   var tree = line(sample)
@@ -117,6 +127,7 @@ fn prune_in_every_way<T: Owned + Copy>(sample: Sample<T>) {
   measured(() => prune_one_at_a_time(sample))
   measured(() => thin_out_a_fork(sample))
   measured(() => slide_a_window(sample))
+  measured(() => trim_and_carry_on(sample))
   measured(() => reopen_and_prune(sample))
 }
 

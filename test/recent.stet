@@ -23,6 +23,7 @@ type Call =
   | prune_bookmarked
   | prune_outside_current
   | prune_outside_bookmarked
+  | trim_nothing
 
 // A long past that ends in a fork, with the current state on one side and a bookmark on the other.
 data History { tree: UndoTree<Int>, fork: Id, side: Id }
@@ -71,6 +72,7 @@ fn make_call(edit tree: UndoTree<Int>, fork: Id, side: Id, call: Call) {
     :prune_outside_current => expect_refusal(:current, () => _ = tree.prune_outside(side))
     :prune_outside_bookmarked =>
       expect_refusal(:bookmark("past"), () => _ = tree.prune_outside(fork))
+    :trim_nothing => tree.trim(tree.size())
   }
 }
 

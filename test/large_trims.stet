@@ -1,0 +1,87 @@
+// Trims a million states in awkward shapes, with a limit on time, and trims after every edit.
+import random
+import tasks
+import undotree { Id, Protected, UndoTree }
+
+const count = 1_000_000
+
+// Each trim takes a second or two. The rest is for a slower machine.
+const time_limit = 15s
+
+type Growth = line | undone_line | wide_fork | forking | scattered
+
+fn check(holds: Bool, what: Str) {
+  if not holds { panic("it's not so that {what}") }
+}
+
+fn ids(first: Int, last: Int) -> List<Id> {
+  List.filled_by(last - first + 1, at => Id { number: first + at })
+}
+
+fn grown(growth: Growth) -> UndoTree<Int> {
+  var tree = UndoTree<Int>.new(0), rng = random.new(1)
+  for n in 1..=count {
+    match growth {
+      :line | :undone_line => {}
+      :wide_fork => tree.go_to(tree.root())
+      :forking => if n % 2 == 0 { tree.undo() }
+      :scattered => tree.go_to(Id { number: rng.below(n) })
+    }
+
+    tree.record(n)
+  }
+
+  if growth is :undone_line { tree.go_to(tree.root()) }
+  tree
+}
+
+fn trimmed(take tree: UndoTree<Int>, limit: Int) -> UndoTree<Int> {
+  before = tree.size()
+  start = Clock.monotonic()
+  pruned = tree.trim(limit)
+  Console.print("  to {limit}: {Clock.monotonic() - start}")
+  check(tree.size() == limit and pruned.size == before - limit, "just enough states go")
+  check(pruned.all(each => each.state == each.id.number), "each comes back with its id")
+  tree
+}
+
+fn trimmed_in_time(take tree: UndoTree<Int>, limit: Int) -> UndoTree<Int> {
+  tasks.isolated(limits: tasks.Limits { cpu: :total(time_limit) }, () => trimmed(tree, limit))
+}
+
+fn trim_a_million(growth: Growth) {
+  Console.print("{growth}")
+  tree = grown(growth)
+  at_once = trimmed_in_time(tree, 100).ids()
+  by_halves = trimmed_in_time(trimmed_in_time(tree, count / 2), 100).ids()
+  check(at_once == by_halves, "two trims leave what one would")
+  match growth {
+    :line => check(at_once == ids(999_901, count), "the newest states are left")
+    :undone_line => check(at_once == ids(0, 99), "the nearest redos are left")
+    :wide_fork => check(at_once == ids(0, 0) + ids(999_902, count), "the newest children are left")
+    :forking => check(at_once == ids(999_900, 999_900) + ids(999_902, count), "the end is left")
+    :scattered => check(at_once.has(tree.current), "the current state is left")
+  }
+}
+
+fn many_attempts() {
+  var history = UndoTree<Int>.new(0)
+  for _ in 0..1000 {
+    history.go_to(Id { number: 0 })
+    for edit_number in 0..50 {
+      history.record(edit_number)
+
+      // This is README.md's line for keeping 200 states.
+      _ = history.trim(200) catch Protected(_) {}
+      check(history.size() <= 200, "no trim leaves more than 200 states")
+    }
+  }
+
+  expected = ids(0, 0) + ids(49_801, 49_849) + ids(49_851, 50_000)
+  check(history.ids() == expected, "the start and the latest attempts are left")
+}
+
+fn main() {
+  for growth in Growth.all { trim_a_million(growth) }
+  tasks.isolated(limits: tasks.Limits { cpu: :total(time_limit) }, () => many_attempts())
+}
