@@ -10,6 +10,7 @@ must only panic explicitly
 must terminate
 
 import sorted { SortedMap }
+import ./tree/counting
 import ./tree/format { Save, SavedState }
 import ./tree/layout
 import ./tree/routes
@@ -465,10 +466,34 @@ pub fn UndoTree.prune_abandoned(edit self) -> ignorable List<Pruned<T>> {
 // takes the oldest, other than the current one, that has no children left or is the root with just
 // one. Returns those states, oldest first. It's refused if any of them has a bookmark.
 pub fn UndoTree.trim(edit self, limit: Int) -> ignorable List<Pruned<T>> fails Protected {
+  claim succeeds == every id: Id {
+    if (old self).is_protected(id) { not (old self).over_limit(limit).has(id) }
+  }
+
+  claim if succeeds { @is_pruned_from(old self, result) } else { identical(self, old self) }
+  claim if succeeds {
+    every id: Id {
+      @has(id) == ((old self).has(id) and not (old self).over_limit(limit).has(id))
+    }
+  }
+
+  // It always reaches the limit, and never goes below it.
+  claim if succeeds { @size() == min((old self).size(), max(limit, 1)) }
+  claim if (old self).size() <= max(limit, 1) { succeeds and identical(self, old self) }
+
+  // Only a bookmark can be in the way.
+  claim never (fails Protected.current)
+  claim if fails Protected.bookmark(name) {
+    @bookmark(name) is some(id) and @over_limit(limit).has(id)
+  }
+
   if @size() <= max(limit, 1) { return [] }
-  trim = trimming.down_to(@shape, @ids(), @current, max(limit, 1))
+  ids = @ids()
+  trim = trimming.down_to(@shape, ids, @current, max(limit, 1))
   @check_unprotected(id => trim.doomed.has(id))
-  @remove(trim.doomed, trim.root)
+  pruned = @remove(trim.doomed, trim.root)
+  proof counting.is_split(ids, @all_ids(), trim.doomed.keys())
+  pruned
 }
 
 fn UndoTree.check_unprotected(self, is_doomed: pure fn(Id) -> Bool) fails Protected {
@@ -858,6 +883,27 @@ pub spec fn UndoTree.redos_from(self, id: Id) -> [Id] {
 // Whether a state is the current one or has a bookmark.
 pub spec fn UndoTree.is_protected(self, id: Id) -> Bool {
   id == @current or any _, marked in @marks { marked == id }
+}
+
+// The same as `ids`, for a proof about a tree whose ids the code doesn't list.
+spec fn UndoTree.all_ids(self) -> [Id] {
+  claim result.size == @size() and is_ascending(result)
+  claim every id: Id { result.has(id) == @has(id) }
+
+  proof @states.is_ascending_when_valid()
+  proof @states.size_counts_entries()
+
+  spec entries = @states.entries()
+  prove every j in 0..entries.size {
+    every i in 0..j { entries[i].key < entries[j].key }
+  }
+
+  entries.map(entry => entry.key)
+}
+
+// The states that a trim to this limit is about, in the order that it takes them.
+pub spec fn UndoTree.over_limit(self, limit: Int) -> [Id] {
+  trimming.first_to_go(@shape, @current, @size() - max(limit, 1))
 }
 
 // Whether this tree is `before` without exactly the states in `pruned`, and is otherwise the same.

@@ -1,4 +1,4 @@
-// Facts about how many states a branch has, which the layout's proofs use. None of it is compiled.
+// Facts about how many states a tree or a branch has, for proofs. None of it is compiled.
 import ./shape { Id, Shape, is_ascending }
 
 pub spec fn lists_every_id(shape: Shape, ids: [Id]) -> Bool {
@@ -61,4 +61,14 @@ pub proof fn comes_once(ids: [Id], id: Id) {
 pub proof fn comes_after(ids: [Id], at: Int, id: Id) {
   require is_ascending(ids) and 0 <= at < ids.size and ids.has(id) and id > ids[at]
   claim ids[at + 1..].has(id)
+}
+
+// If each id goes to just one of two lists, their sizes add up.
+pub proof fn is_split(ids: [Id], kept: [Id], gone: [Id]) {
+  require is_ascending(ids) and is_ascending(kept) and gone.all_distinct(id => id)
+  require every id: Id { Int(ids.has(id)) == Int(kept.has(id)) + Int(gone.has(id)) }
+  claim ids.size == kept.size + gone.size
+
+  pigeonhole(ids, id => id, kept + gone)
+  pigeonhole(kept + gone, id => id, ids)
 }

@@ -1,5 +1,6 @@
 // Works out which states a trim removes. Nothing here changes the tree.
-import ./shape { Id, Shape }
+import ./counting { lists_every_id }
+import ./shape { Id, Shape, is_ascending }
 
 // The states that a trim has taken so far, and what that leaves.
 pub type Trim {
@@ -11,36 +12,270 @@ pub type Trim {
 // Takes the oldest state that can go, again and again, until only `limit` are left. `ids` is all of
 // the shape's, oldest first.
 pub fn down_to(shape: Shape, ids: [Id], current: Id, limit: Int) -> Trim {
+  proved require lists_every_id(shape, ids) and shape.has(current) and 1 <= limit <= ids.size
+  claim shape.is_tree_without(result.doomed, result.root) and not result.doomed.has(current)
+  claim result.doomed.size == ids.size - limit
+  claim result.doomed.keys() == first_to_go(shape, current, ids.size - limit)
+  claim terminates
+
   var trim = Trim { root: shape.root }
-  for id in ids {
+  prove trim.is_sound(shape)
+  for done, id in ids {
+    invariant trim.is_sound(shape) and not trim.doomed.has(current)
+    invariant trim.doomed.size <= ids.size - limit
+    invariant trim.doomed.keys() == first_to_go(shape, current, trim.doomed.size)
+    invariant every other: Id {
+      if other != current and is_at_end(shape, trim.doomed.keys(), other) {
+        done == 0 or other > ids[done - 1]
+      }
+    }
+
     // Taking a state can only free its one neighbor. That's either its parent or the new root, so
     // it's older than any other that could go, and one pass over the ids is enough.
     var at = id
     while at != current and trim.is_end(shape, at) {
+      invariant trim.is_sound(shape) and not trim.doomed.has(current)
+      invariant trim.doomed.size <= ids.size - limit
+      invariant trim.doomed.keys() == first_to_go(shape, current, trim.doomed.size)
+      invariant shape.has(at) and (at <= id or at == trim.root)
+      invariant every other: Id {
+        if other != current and is_at_end(shape, trim.doomed.keys(), other) {
+          other == at or other > id
+        }
+      }
+
+      decreases ids.size - trim.doomed.size
+
       if ids.size - trim.doomed.size <= limit { return trim }
+      proof is_next(shape, current, trim.doomed.size, at)
       at = trim.take_end(shape, at)
     }
   }
 
+  proof leaves_only_current(shape, trim.doomed, trim.root, current)
+  proof pigeonhole(ids, id => id, trim.doomed.keys() + [current])
   trim
 }
 
 // Whether a state is still there, and either has no children left or is the root with just one.
 fn Trim.is_end(self, shape: Shape, id: Id) -> Bool {
-  children_left = shape.nodes[id].children.size - (@children_taken.get(id) else 0)
-  not @doomed.has(id) and children_left == Int(id == @root)
+  proved require @is_sound(shape) and shape.has(id)
+  claim result == is_at_end(shape, @doomed.keys(), id)
+
+  not @doomed.has(id)
+    and (@children_taken.get(id) else 0) == shape.nodes[id].children.size - Int(id == @root)
 }
 
 // Takes a state from an end of the tree, and returns the one that it was joined to.
 fn Trim.take_end(edit self, shape: Shape, id: Id) -> Id {
+  proved require @is_sound(shape) and is_at_end(shape, @doomed.keys(), id)
+  claim @is_sound(shape) and @doomed.keys() == (old @doomed).keys() + [id]
+  claim shape.has(result) and (result == @root or (id != old @root and result < id))
+  claim every other: Id {
+    if other != result and is_at_end(shape, @doomed.keys(), other) {
+      other != id and is_at_end(shape, (old @doomed).keys(), other)
+    }
+  }
+
   @doomed.add(id)
+  prove every other: Id {
+    children_left(shape, @doomed.keys(), other)
+      == children_left(shape, (old @doomed).keys(), other) - Int(shape.parent(id) == other)
+  } by {
+    loses_one_child(shape, (old @doomed).keys(), id, other)
+  }
+
   if id == @root {
+    proof counts_children(shape, @doomed.keys(), id)
+    prove any child in shape.nodes[id].children { not @doomed.has(child) }
     @root = shape.nodes[id].children.first_where(child => not @doomed.has(child))
       else panic("the root has a child left")
+    proof passes_on_root(shape, old @doomed, @doomed, id, @root)
     return @root
   }
 
+  proof counts_children(shape, (old @doomed).keys(), id)
+  prove shape.is_tree_without(@doomed, @root)
+  prove shape.parent(id) is not none
   parent = shape.parent(id) else panic("only the root has no parent")
   @children_taken.increment(parent)
   parent
+}
+
+// The first `count` states that a trim takes, in the order that it takes them.
+pub spec fn first_to_go(shape: Shape, current: Id, count: Int) -> [Id] {
+  decreases max(count, 0)
+
+  if count <= 0 { return [] }
+  gone = first_to_go(shape, current, count - 1)
+  ends = shape.nodes.keys().filter(id => id != current and is_at_end(shape, gone, id))
+  if ends.min_by(id => id.number) is some(oldest) { gone + [oldest] } else { gone }
+}
+
+// Whether a state hasn't gone, and has either a parent and no children left, or no parent and one.
+spec fn is_at_end(shape: Shape, gone: [Id], id: Id) -> Bool {
+  has_parent = shape.parent(id) is some(parent) and not gone.has(parent)
+  shape.has(id) and not gone.has(id) and children_left(shape, gone, id) == Int(not has_parent)
+}
+
+spec fn children_left(shape: Shape, gone: [Id], id: Id) -> Int {
+  if shape.nodes.get(id) is some(node) {
+    node.children.count(child => not gone.has(child))
+  } else {
+    0
+  }
+}
+
+// Whether what's left is one tree, and each survivor's count of children is right.
+spec fn Trim.is_sound(self, shape: Shape) -> Bool {
+  shape.is_tree_without(@doomed, @root) and every id, node in shape.nodes {
+    @doomed.has(id)
+      or (@children_taken.get(id) else 0)
+        == node.children.size - children_left(shape, @doomed.keys(), id)
+  }
+}
+
+proof fn is_next(shape: Shape, current: Id, count: Int, id: Id) {
+  spec gone = first_to_go(shape, current, count)
+
+  require count >= 0 and id != current and is_at_end(shape, gone, id)
+  require every other: Id {
+    if other != current and is_at_end(shape, gone, other) { id <= other }
+  }
+
+  claim first_to_go(shape, current, count + 1) == gone + [id]
+}
+
+proof fn counts_children(shape: Shape, gone: [Id], id: Id) {
+  claim (children_left(shape, gone, id) == 0) == every child: Id {
+    if shape.parent(child) == id { gone.has(child) }
+  }
+
+  if shape.nodes.get(id) is some(node) {
+    count_range(node.children, child => not gone.has(child))
+    prove every child in node.children { shape.parent(child) == id }
+  }
+}
+
+proof fn loses_one_child(shape: Shape, gone: [Id], id: Id, other: Id) {
+  require not gone.has(id)
+  claim children_left(shape, gone + [id], other)
+    == children_left(shape, gone, other) - Int(shape.parent(id) == other)
+
+  if shape.nodes.get(other) is some(node) {
+    if node.children.find(id) is some(at) {
+      count_differs_at(
+        node.children,
+        at,
+        child => not gone.has(child),
+        child => not (gone + [id]).has(child),
+      )
+    } else {
+      count_same(node.children, child => not gone.has(child), child => not (gone + [id]).has(child))
+    }
+  }
+}
+
+// A root that has just one child left can go, and that child is then the oldest state.
+proof fn passes_on_root(shape: Shape, before: Set<Id>, after: Set<Id>, root: Id, child: Id) {
+  require shape.is_tree_without(before, root) and children_left(shape, before.keys(), root) == 1
+  require shape.parent(child) == root and not before.has(child)
+  require every id: Id { after.has(id) == (id == root or before.has(id)) }
+  claim shape.is_tree_without(after, child)
+
+  loses_one_child(shape, before.keys(), child, root)
+  counts_children(shape, before.keys() + [child], root)
+  prove every id: Id {
+    if shape.parent(id) == root and not before.has(id) { id == child }
+  }
+
+  prove every id: Id {
+    if shape.has(id) and not after.has(id) { child <= id }
+  } by {
+    is_below(shape, after, child, id)
+  }
+}
+
+proof fn is_below(shape: Shape, doomed: Set<Id>, top: Id, id: Id) {
+  require every each: Id {
+    if shape.has(each) and not doomed.has(each) and each != top {
+      shape.parent(each) is some(parent) and not doomed.has(parent)
+    }
+  }
+
+  claim if shape.has(id) and not doomed.has(id) { shape.is_within(id, top) }
+  decreases max(id.number, 0)
+
+  if shape.parent(id) is some(parent) { is_below(shape, doomed, top, parent) }
+}
+
+// A trim never gets stuck, since a tree of two or more states has two ends.
+proof fn leaves_only_current(shape: Shape, doomed: Set<Id>, root: Id, current: Id) {
+  require shape.is_tree_without(doomed, root) and shape.has(current) and not doomed.has(current)
+  require every id: Id { id == current or not is_at_end(shape, doomed.keys(), id) }
+  claim every id: Id {
+    if shape.has(id) and not doomed.has(id) { id == current }
+  }
+
+  prove every id: Id {
+    if shape.has(id) and not doomed.has(id) and id != root { shape.is_within(current, id) }
+  } by {
+    leads_to_current(shape, doomed, root, current, id)
+  }
+
+  // Only one of the root's children can lead there, so the root is an end too.
+  if shape.nodes[root].children.first_where(id => not doomed.has(id)) is some(child) {
+    prove shape.parent(child) == root and shape.is_within(current, child)
+    prove every other: Id {
+      if shape.parent(other) == root and not doomed.has(other) { other == child }
+    } by {
+      shape.siblings_are_apart(current, child, other)
+    }
+
+    loses_one_child(shape, doomed.keys(), child, root)
+    counts_children(shape, doomed.keys() + [child], root)
+    prove is_at_end(shape, doomed.keys(), root)
+  } else {
+    prove every id: Id {
+      if shape.has(id) and not doomed.has(id) { id == root }
+    } by {
+      is_alone(shape, doomed, root, id)
+    }
+  }
+}
+
+proof fn is_alone(shape: Shape, doomed: Set<Id>, root: Id, id: Id) {
+  require shape.is_tree_without(doomed, root)
+  require every child in shape.nodes[root].children { doomed.has(child) }
+  claim if shape.has(id) and not doomed.has(id) { id == root }
+  decreases max(id.number, 0)
+
+  if shape.parent(id) is some(parent) { is_alone(shape, doomed, root, parent) }
+}
+
+proof fn leads_to_current(shape: Shape, doomed: Set<Id>, root: Id, current: Id, id: Id) {
+  require shape.is_tree_without(doomed, root)
+    and shape.has(id)
+    and not doomed.has(id)
+    and id != root
+  require every each: Id { each == current or not is_at_end(shape, doomed.keys(), each) }
+  claim shape.is_within(current, id)
+  decreases max(shape.next_number - id.number, 0)
+
+  if id != current {
+    prove not is_at_end(shape, doomed.keys(), id)
+    counts_children(shape, doomed.keys(), id)
+    if shape.nodes[id].children.first_where(each => not doomed.has(each)) is some(child) {
+      leads_to_current(shape, doomed, root, current, child)
+      is_within_parent(shape, current, child, id)
+    }
+  }
+}
+
+proof fn is_within_parent(shape: Shape, id: Id, child: Id, top: Id) {
+  require shape.parent(child) == top
+  claim if shape.is_within(id, child) { shape.is_within(id, top) }
+  decreases max(id.number, 0)
+
+  if shape.parent(id) is some(parent) { is_within_parent(shape, parent, child, top) }
 }
