@@ -5,7 +5,7 @@ import undotree { Id, Protected, UndoTree }
 
 const count = 1_000_000
 
-// Each trim takes a second or two. The rest is for a slower machine.
+// Each trim takes 1 to 3 seconds. The rest is for a slower machine.
 const time_limit = 15s
 
 type Growth = line | undone_line | wide_fork | forking | scattered
@@ -64,6 +64,17 @@ fn trim_a_million(growth: Growth) {
   }
 }
 
+fn refuse_a_million() {
+  var tree = grown(:line)
+  for id in tree.ids() { tree.set_bookmark_at("plan {id}", id) }
+  _ = tree.trim(100) catch Protected(reason) {
+    check(reason == :bookmark("plan #0") and tree.size() == count + 1, "nothing is removed")
+    return
+  }
+
+  panic("bookmarked states were trimmed")
+}
+
 fn many_attempts() {
   var history = UndoTree<Int>.new(0)
   for _ in 0..1000 {
@@ -83,5 +94,6 @@ fn many_attempts() {
 
 fn main() {
   for growth in Growth.all { trim_a_million(growth) }
+  tasks.isolated(limits: tasks.Limits { cpu: :total(time_limit) }, () => refuse_a_million())
   tasks.isolated(limits: tasks.Limits { cpu: :total(time_limit) }, () => many_attempts())
 }

@@ -25,6 +25,7 @@ fn use_every_call<T: Owned, E>(
   take first: T,
   take second: T,
   take third: T,
+  take fourth: T,
   to_bytes: fn(T) -> List<u8>,
   from_bytes: fn([u8]) -> T fails E,
 ) {
@@ -50,6 +51,9 @@ fn use_every_call<T: Owned, E>(
   history.go_to(history.newest())
   pruned = history.prune(tried).size + history.prune_abandoned().size
   Console.print("{pruned} {history.prune_outside(kept).size} {history.ids()}")
+  history.record(fourth)
+  history.set_bookmark("best")
+  Console.print("{history.trim(1).map(each => each.id)} {history.ids()}")
 }
 
 fn sketch(title: Str) -> Sketch { Sketch { title, zoom: 1.0 } }
@@ -59,16 +63,18 @@ fn main() {
     sketch("blank"),
     sketch("circle"),
     sketch("square"),
+    sketch("star"),
     state => json.encode(state).bytes,
     bytes => json.decode<Sketch>(bytes.utf8_lossy()),
   )
 
   // One of these conversions could panic, and the other has an effect.
-  var last_slot = 2
+  var last_slot = 3
   use_every_call(
     Handle { slot: 0 },
     Handle { slot: 1 },
     Handle { slot: 2 },
+    Handle { slot: 3 },
     handle => [u8(handle.slot)],
     _ => {
       last_slot += 1
@@ -85,6 +91,7 @@ cat > once <<'END'
 ○ #2 [best]
 [#2] [#0] [#2]
 1 1 [#2]
+[#2] [#3]
 END
 cat once once > expected
 out/main > printed
