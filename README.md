@@ -104,7 +104,7 @@ Each way, every state is converted once, oldest first, and the first failure sto
 | `BadSave.unknown_version(version)` | They name a version of the format that this release can't read. |
 | `BadSave.damaged` | Anything else: they're cut short, added to or changed, or they describe an impossible history. |
 
-A save is also damaged if its next id or its clock of visits is above 2^62, so a restored history has room for at least 2^62 - 1 more edits and undo steps. The checksum catches accidents, and anyone can forge one, so your `from_bytes` has to cope with any bytes.
+A save is also damaged if its next id or its clock of visits is above 2^62, so a restored history has room for at least 2^62 - 1 more edits and undo steps. Saving never fails because of a counter, so a history that has passed this limit still saves, but won't restore. The checksum catches accidents, and anyone can forge one, so your `from_bytes` has to cope with any bytes.
 
 Stet doesn't let one function pass on two kinds of `RestoreFailed`, or of `SaveFailed`. So if yours handles histories of different types, catch those there.
 

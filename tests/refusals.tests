@@ -186,6 +186,16 @@ test "a counter may be 2^62 and no more, which leaves room to carry on" {
   expect tree.current == Id { number: limit }
 }
 
+test "a history that has passed a counter's limit still saves, but won't restore" {
+  limit = 1 << 62
+  var tree = restored(
+    each(Draft { ..sound_draft(), next_id: limit }, Draft { ..sound_draft(), clock: limit })
+  )
+
+  tree.record([])
+  expect refusal(tree.save(state => state)) == :damaged
+}
+
 // Most changes to a save stop at its checksum, so these are made behind it.
 test "a save with any field changed is damaged, or works and saves as it came" {
   var body = sound_draft().body()
