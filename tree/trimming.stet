@@ -135,6 +135,7 @@ spec fn Trim.is_sound(self, shape: Shape) -> Bool {
   }
 }
 
+// The oldest state that can go is the one that goes next.
 proof fn is_next(shape: Shape, current: Id, count: Int, id: Id) {
   spec gone = first_to_go(shape, current, count)
 
@@ -150,13 +151,9 @@ proof fn counts_children(shape: Shape, gone: [Id], id: Id) {
   claim (children_left(shape, gone, id) == 0) == every child: Id {
     if shape.parent(child) == id { gone.has(child) }
   }
-
-  if shape.nodes.get(id) is some(node) {
-    count_range(node.children, child => not gone.has(child))
-    prove every child in node.children { shape.parent(child) == id }
-  }
 }
 
+// Taking a state lowers its parent's count of children, and no other.
 proof fn loses_one_child(shape: Shape, gone: [Id], id: Id, other: Id) {
   require not gone.has(id)
   claim children_left(shape, gone + [id], other)
@@ -196,6 +193,7 @@ proof fn passes_on_root(shape: Shape, before: Set<Id>, after: Set<Id>, root: Id,
   }
 }
 
+// If only `top` has no parent left, every survivor is in its branch.
 proof fn is_below(shape: Shape, doomed: Set<Id>, top: Id, id: Id) {
   require every each: Id {
     if shape.has(each) and not doomed.has(each) and each != top {
@@ -244,6 +242,7 @@ proof fn leaves_only_current(shape: Shape, doomed: Set<Id>, root: Id, current: I
   }
 }
 
+// A root with no children left is the only survivor.
 proof fn is_alone(shape: Shape, doomed: Set<Id>, root: Id, id: Id) {
   require shape.is_tree_without(doomed, root)
   require every child in shape.nodes[root].children { doomed.has(child) }
@@ -253,6 +252,7 @@ proof fn is_alone(shape: Shape, doomed: Set<Id>, root: Id, id: Id) {
   if shape.parent(id) is some(parent) { is_alone(shape, doomed, root, parent) }
 }
 
+// If no other state is an end, going down from any survivor leads to the current one.
 proof fn leads_to_current(shape: Shape, doomed: Set<Id>, root: Id, current: Id, id: Id) {
   require shape.is_tree_without(doomed, root)
     and shape.has(id)
