@@ -126,7 +126,7 @@ Recording, undoing, redoing and reading take constant or logarithmic time. A rou
 Saving or restoring a million small states took under a second, whatever the tree's shape. While they work, both calls hold a copy of every state's bytes, besides the save itself. Restoring takes time and memory in keeping with the bytes that it's given, whatever counts or ids they state.
 
 ## What's proved
-- Only pruning loses a state, and no call changes one. An id is never reused, and a pruned id never finds anything again.
+- Only pruning loses a state, and no call changes one. A history never reuses an id, and a pruned id never finds anything in it again. One that's restored from an older save can reuse the ids that were given out since.
 - Redo straight after undo returns to the same place.
 - Redo takes the branch that held the current state most recently, of those that survive. That's so after any series of calls, including jumps, chronological steps, `record` and pruning.
 - `undo_path` and `redo_path` list exactly the states that repeated undos and redos reach.
@@ -139,11 +139,14 @@ Saving or restoring a million small states took under a second, whatever the tre
 - Saving and then restoring gives the same states, ids, parents, current state, bookmarks, next id and order of visits, and the same redo at every fork. It's only refused if a counter is above 2^62.
 - Whatever bytes you restore, you get a failure, or a history for which all of the above holds.
 - A save that's cut short, has bytes added or has any one byte changed is refused. Bytes are called not a save exactly when they lack the opening mark, and of an unknown version exactly when they name one.
-- When a conversion fails, the failure has the id of a state whose conversion does fail. A failed restore of a good save hands back just the ids before that one, oldest first, and each once.
-- Every call ends, and none panics, unless a counter is full. That takes 2^63 edits and undo steps, counting those inside jumps, or as few as 2^62 - 1 after a restore, or 2^48 states. It's checked at run time.
+- When a conversion fails, the failure names a state that couldn't be converted. That's proved for `restore`, and only tested for `save`.
+- When a conversion stops the restore of a good save, you get back just the ids before that state, oldest first, and each once.
+- Every call ends, and none panics, unless a counter is full. Filling one takes 2^48 states at once, or 2^63 edits and undo steps, counting those inside jumps. After a restore, it can take as few as 2^62 - 1 of those.
 
 ### Where the proofs stop
-They're checked for states of Text. Those about a single call are checked for Int too, apart from the one that rules out panics. They don't cover running out of memory, how long a call takes, or the `label` and the conversions that you pass in. Those about saving and then restoring are for a conversion between a Text and its bytes, and none says what a conversion that has effects returns or when it fails. They rely on the claims of Stet's own libraries.
+The proofs are for states of Text. Those about a single call are checked for Int too, apart from the one that rules out panics. They rely on the claims of Stet's own libraries, and don't cover running out of memory, how long a call takes, or what happens inside the `label` and the conversions that you pass in.
+
+Saving and then restoring is proved for one pair of conversions, from a Text to its bytes and back. No proof covers a save whose conversion can fail, or says what comes back from a conversion that has effects, such as opening a handle.
 
 `stet add` still mentions some calls of `panic`, and loops that may not terminate, since it counts them without using the claims that rule them out. `stet prove proved.stet` here proves those claims. A program's `must terminate` doesn't use them either, so it stops a release that uses this package. Put `claim terminates` on your own functions instead. `must not panic` stops a release too, since a counter could fill.
 
@@ -154,7 +157,7 @@ Your own release proves some of the package's claims again, for your type of sta
 - The model also checks every trim of every tree of six states.
 - test/large_trims.stet trims a million states in several shapes, with a limit on time, and trims after each of 50,000 edits.
 - The model's sessions also reopen their history, which is what checks that later calls answer as the original's would, that saving again gives the same bytes, and a save's size.
-- Examples check that each state is converted once, in order, and none after a failure or before a refusal. They also check the cause and the states in a failure, the version in a refusal, that a save is as FORMAT.md says and has nothing that was removed, that each kind of impossible history is refused, and that a save from version 1 still opens.
+- Examples check that each state is converted once, in order, and none after a failure or before a refusal. They also check the id in a failed save, the cause and the states in a failure, the version in a refusal, that a save is as FORMAT.md says and has nothing that was removed, that each kind of impossible history is refused, and that a save from version 1 still opens.
 - test/large_saves.stet saves and restores a million states in several shapes, with limits on time and memory.
 - test/readme_saves_to_disk.sh runs the program above that saves to disk.
 - test/memory.stet counts the bytes that a tree holds as it grows, moves, is pruned, is restored and loses bookmarks. In those runs, with Ints as states, it stays under 450 for each state and 250 for each bookmark, plus 64 KB. It also runs with Texts, and with arrays of 1 KB and 64 KB.
