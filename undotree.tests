@@ -231,6 +231,28 @@ test "pruning what's abandoned keeps the undo path, the redo path and the way to
   expect tree.undo_path() == ids([0]) and tree.redo_path() == ids([4, 6])
 }
 
+test "looking back through the history doesn't let tidying up take the latest work" {
+  var tree = grown([0, 0, 2, 3, 4, 5])
+  while tree.earlier() {}
+  expect states(tree.prune_abandoned()) == []
+  expect tree.redo_path() == ids([1])
+}
+
+test "tidying up keeps the newest state only until there's a newer one" {
+  var tree = grown([0, 0, 0])
+  tree.go_to(id(1))
+  expect states(tree.prune_abandoned()) == [2]
+  tree.record(4)
+  expect states(tree.prune_abandoned()) == [3]
+}
+
+test "if the newest state was pruned, tidying up keeps the newest that survives" {
+  var tree = grown([0, 0, 0])
+  tree.go_to(id(1))
+  tree.prune(id(3))
+  expect states(tree.prune_abandoned()) == []
+}
+
 test "a drawing shows the branches, the bookmarks and the current state" {
   var tree = sample()
   tree.set_bookmark_at("second", id(3))
