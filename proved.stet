@@ -74,6 +74,21 @@ pub fn tidy_up(edit tree: UndoTree<Text>) {
   proof keeps_redos(old tree, tree, tree.current)
 }
 
+// Wherever I've been to look around, tidying up never takes my latest work, or what led to it.
+pub fn look_around_and_tidy_up(edit tree: UndoTree<Text>, stops: [Id]) {
+  claim tree.newest() == (old tree).newest()
+  claim tree.undos_from(tree.newest()) == (old tree).undos_from(tree.newest())
+
+  for stop in stops {
+    invariant tree.has_same_history(old tree)
+
+    tree.go_to(stop) catch _ {}
+  }
+
+  tree.prune_abandoned()
+  proof keeps_undos(old tree, tree, tree.newest())
+}
+
 proof fn keeps_undos(before: UndoTree<Text>, after: UndoTree<Text>, start: Id) {
   require every id: Id {
     if after.has(id) { after.parent(id) == before.parent(id) }

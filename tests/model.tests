@@ -200,7 +200,7 @@ fn take_step(edit tree: UndoTree<Text>, edit model: Model, step: Step) {
       }
     }
     :prune_abandoned => {
-      tips = model.redo_path() + model.bookmarks.values() + [here]
+      tips = model.redo_path() + model.bookmarks.values() + [here] + model.kept.last_items(1)
       doomed = model.kept.filter(state => not tips.any(tip => model.line(tip).has(state)))
       expect_pruning(edit model, doomed, () => tree.prune_abandoned())
     }
