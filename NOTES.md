@@ -29,6 +29,7 @@
     exactly once.
 12. What's left after a trim is one tree. Every survivor keeps its id, its contents and, apart from
     a new root, its parent.
+13. Pruning the abandoned states never takes my newest surviving state.
 
 ## Other rules that a user would notice
 - Recording always adds a state, even one that's equal to the current state.

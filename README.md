@@ -45,13 +45,15 @@ Each state has an `Id`, whose `number` counts up from 0 and is never reused. Not
 | Find a route | `route(start, end)` | Undo each id in `up` to reach `ancestor`, and then redo each in `down`. |
 | Remove a branch | `prune(id)` | Removes the state and its descendants, which `branch(id)` lists. |
 | Forget the past | `prune_outside(id)` | Removes all but that branch, so that `id` becomes the root. |
-| Tidy up | `prune_abandoned()` | Keeps only the current state, the bookmarked ones, their ancestors and the redo path. |
+| Tidy up | `prune_abandoned()` | Keeps only the current state, the newest one, the bookmarked ones, their ancestors and the redo path. |
 | Cap the size | `trim(limit)` | Removes the oldest states that can go, until no more than `limit` are left. See below. |
 | Explore | `root()`, `newest()`, `ids()`, `parent(id)`, `children(id)`, `undo_path()`, `redo_path()` | |
 | Save and restore | `save(to_bytes)`, `UndoTree<T>.restore(bytes, from_bytes)` | See below. |
 | Display | `rows()`, `draw(label)` | Each row has an id, a depth, a lane and its bookmarks. A state's largest branch stays in its lane, so the picture stays narrow. |
 
 Pruning that would remove the current state or a bookmarked one fails with `Protected`. Moving to, bookmarking, pruning or routing with an id that isn't in the tree fails with `UnknownId`, and `go_to_bookmark` can fail with `UnknownBookmark`. A call that fails changes nothing.
+
+Looking around changes the redo path, since jumps and steps in the order of creation are visits too. So it also changes what `prune_abandoned` removes. The newest surviving state and its ancestors always stay, but older work on another branch is only safe with a bookmark.
 
 ## Trimming to a size
 A history doesn't remember or save a limit, so to keep 200 states, trim after each edit:
@@ -132,7 +134,7 @@ Saving or restoring a million small states took under a second, whatever the tre
 - `undo_path` and `redo_path` list exactly the states that repeated undos and redos reach.
 - Stepping forward from the oldest state visits every survivor once, in order, and `earlier` steps to the survivor just before the current one.
 - The current state and every bookmarked state always exist. `prune` and `prune_outside` of a known id are refused exactly when they would remove one, and then change nothing. The refusal names the current state if that's in the way, and otherwise a bookmark that is.
-- Pruning removes exactly the states that the table says, and returns each once, oldest first. The others keep their parents, apart from a new root. `prune_abandoned` leaves the undo and redo paths as they were.
+- Pruning removes exactly the states that the table says, and returns each once, oldest first. The others keep their parents, apart from a new root. `prune_abandoned` leaves the undo and redo paths as they were, and never takes the newest surviving state or its ancestors.
 - A trim removes exactly the states that taking them one at a time would, and leaves exactly as many as the limit, or the whole history if that's within it. It's refused exactly when one of those states has a bookmark, and then names such a bookmark and changes nothing.
 - A route goes one parent at a time up to the nearest common ancestor, and one child at a time down to its end.
 - `ids`, `children` and `branch` list exactly the right states, oldest first, `bookmarks` lists each bookmark once, in the order of their names, and `rows` has one row for each state.

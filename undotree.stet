@@ -444,19 +444,15 @@ pub fn UndoTree.prune_outside(edit self, top: Id) -> ignorable List<Pruned<T>>
   @remove(doomed, top)
 }
 
-// Removes each state that's neither on the way to the current state or a bookmark, nor on the redo
-// path. Returns those states, oldest first. It's never refused.
+// Removes each state that's neither on the way to the current state, the newest one or a bookmark,
+// nor on the redo path. Returns those states, oldest first. It's never refused.
 pub fn UndoTree.prune_abandoned(edit self) -> ignorable List<Pruned<T>> {
   claim @is_pruned_from(old self, result) and @root() == (old self).root()
   claim every id: Id {
-    @has(id) == any tip: Id {
-      ((old self).is_protected(tip) or (old self).redos_from(old @current).has(tip))
-        and (old self).is_within(tip, id)
-    }
+    @has(id) == any tip: Id { (old self).is_in_use(tip) and (old self).is_within(tip, id) }
   }
 
-  var tips = @redo_path() + @marks.values()
-  tips.push(@current)
+  tips = @redo_path() + @marks.values() + [@current, @newest()]
   doomed = selections.off_the_way_to(@shape, tips)
   proof @shape.is_within_root(@current)
   @remove(doomed, @shape.root)
@@ -883,6 +879,11 @@ pub spec fn UndoTree.redos_from(self, id: Id) -> [Id] {
 // Whether a state is the current one or has a bookmark.
 pub spec fn UndoTree.is_protected(self, id: Id) -> Bool {
   id == @current or any _, marked in @marks { marked == id }
+}
+
+// Whether tidying up keeps a state for its own sake, and not just as the way to another.
+pub spec fn UndoTree.is_in_use(self, id: Id) -> Bool {
+  @is_protected(id) or id == @newest() or @redos_from(@current).has(id)
 }
 
 // The same as `ids`, for a proof about a tree whose ids the code doesn't list.
