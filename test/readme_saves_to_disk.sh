@@ -30,3 +30,34 @@ status=0
 test "$status" = 1
 grep 'this saved history is damaged' complaint
 cmp damaged sketch.history
+
+# Runs that overlap all succeed, and each one's edit is kept.
+rm sketch.history
+runs=
+for _ in $(seq 20); do
+  timeout 60 ./main > /dev/null &
+  runs="$runs $!"
+done
+for run in $runs; do wait "$run"; done
+
+./main > printed
+{
+  echo '○ #0 blank'
+  for n in $(seq 20); do echo "○ #$n edit $n"; done
+  echo '● #21 edit 21'
+} | diff - printed
+
+# A run that's killed in its turn doesn't hold up the next. With a pipe in place of the save, a run
+# stops as it reads, and opening the other end waits until it has got that far.
+mv sketch.history kept
+mkfifo sketch.history
+./main > /dev/null &
+stuck=$!
+timeout 60 sh -c "exec 3> sketch.history; kill -KILL $stuck"
+status=0
+wait "$stuck" || status=$?
+test "$status" = 137
+
+mv kept sketch.history
+timeout 60 ./main > printed
+test "$(tail -n 1 printed)" = '● #22 edit 22'
