@@ -68,7 +68,7 @@ _ = history.trim(200) catch Protected(_) {}  // A bookmark holds on to the past.
 If any of those states has a bookmark, the whole trim fails with `Protected.bookmark(name)` and removes nothing. With the lines above, the history then grows past its limit until that bookmark is moved or removed, and each refused trim takes longer. If the limit matters more, catch the name, call `remove_bookmark` and trim again.
 
 ## Saving and restoring
-`save` turns a history into bytes, and `restore` makes a new history from them. You supply the conversions for one state, and the package touches no disk. This program adds a state to its history each time that it runs. `stet needs --fix` lets it use the file.
+`save` turns a history into bytes, and `restore` makes a new history from them. You supply the conversions for one state, and the package touches no disk. This program adds a state to its history each time that it runs, and runs that overlap wait their turn. Its empty lock file stays behind, and mustn't be removed while any run is going. `stet needs --fix` lets it use both files.
 
 ```stet
 import io
@@ -84,6 +84,10 @@ fn open_history(path: Path) -> UndoTree<Text> {
 }
 
 fn main() {
+  // Runs take turns, or one could save over another's edit. The lock goes when the run ends, even
+  // if it's killed. It needs a file of its own, since each save replaces the history's.
+  _lock = io.lock("sketch.history.lock")
+
   path: Path = "sketch.history"
   var history = open_history(path)
   history.record("edit {history.size()}")
@@ -161,7 +165,7 @@ Your own release proves some of the package's claims again, for your type of sta
 - The model's sessions also reopen their history, which is what checks that later calls answer as the original's would, that saving again gives the same bytes, and a save's size.
 - Examples check that each state is converted once, in order, and none after a failure or before a refusal. They also check the id in a failed save, the cause and the states in a failure, the version in a refusal, that a save is as FORMAT.md says and has nothing that was removed, that each kind of impossible history is refused, and that a save from version 1 still opens.
 - test/large_saves.stet saves and restores a million states in several shapes, with limits on time and memory.
-- test/readme_saves_to_disk.sh runs the program above that saves to disk.
+- test/readme_saves_to_disk.sh runs the program above that saves to disk: alone, 20 times at once, and after a run that was killed in its turn.
 - test/memory.stet counts the bytes that a tree holds as it grows, moves, is pruned, is restored and loses bookmarks. In those runs, with Ints as states, it stays under 450 for each state and 250 for each bookmark, plus 64 KB. It also runs with Texts, and with arrays of 1 KB and 64 KB.
 - test/large.stet runs deep, wide and forking trees of a million states.
 - test/recent.stet checks that calls about recent states don't slow down as the past grows, and nor does a trim with nothing to remove.
