@@ -92,8 +92,29 @@ fn many_attempts() {
   check(history.ids() == expected, "the start and the latest attempts are left")
 }
 
+fn held_by_a_bookmark() {
+  var history = UndoTree<Int>.new(0)
+  for n in 1..=200_000 {
+    history.record(n)
+    if n == 1 { history.set_bookmark("saved") }
+    pruned = history.trim(200) catch Protected(reason) {
+      check(n > 200 and reason == :bookmark("saved"), "only the bookmark stops a trim")
+      continue
+    }
+
+    check(n <= 200, "each trim that reaches the bookmark is refused")
+    check(pruned.map(each => each.id) == if n == 200 { ids(0, 0) } else { [] }, "only #0 goes")
+  }
+
+  check(history.size() == 200_000, "the bookmark holds on to the past")
+  history.remove_bookmark("saved")
+  history.trim(200)
+  check(history.ids() == ids(199_801, 200_000), "the past goes once the bookmark has")
+}
+
 fn main() {
   for growth in Growth.all { trim_a_million(growth) }
   tasks.isolated(limits: tasks.Limits { cpu: :total(time_limit) }, () => refuse_a_million())
   tasks.isolated(limits: tasks.Limits { cpu: :total(time_limit) }, () => many_attempts())
+  tasks.isolated(limits: tasks.Limits { cpu: :total(time_limit) }, () => held_by_a_bookmark())
 }

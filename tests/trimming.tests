@@ -118,6 +118,23 @@ test "a trim that would take a bookmarked state is refused, and changes nothing"
   expect tree == before
 }
 
+test "a refused trim names a bookmark of the first bookmarked state whose turn comes" {
+  var tree = line(2)
+  tree.go_to(id(0))
+  record(edit tree, 3, 4)
+  tree.set_bookmark_at("a", id(1))
+  tree.set_bookmark_at("z", id(2))
+  tree.set_bookmark_at("y", id(2))
+  expect tree.trim(2) fails Protected.bookmark("y")
+  expect tree.prune(id(1)) fails Protected.bookmark("a")
+
+  tree.remove_bookmark("y")
+  tree.remove_bookmark("z")
+  expect tree.trim(2) fails Protected.bookmark("a")
+  expect tree.size() == 5
+  expect states(tree.trim(4)) == [2]
+}
+
 test "a bookmark that a trim doesn't reach makes no difference" {
   var tree = three_attempts()
   tree.set_bookmark("here")
