@@ -477,11 +477,9 @@ pub fn UndoTree.trim(edit self, limit: Int) -> ignorable List<Pruned<T>> fails P
   claim if succeeds { @size() == min((old self).size(), max(limit, 1)) }
   claim if (old self).size() <= max(limit, 1) { succeeds and identical(self, old self) }
 
-  // Only a bookmark can be in the way.
+  // Only a bookmark can be in the way, and the refusal names the first that the trim comes to.
   claim never (fails Protected.current)
-  claim if fails Protected.bookmark(name) {
-    @bookmark(name) is some(id) and @over_limit(limit).has(id)
-  }
+  claim if fails Protected.bookmark(name) { @is_first_bookmark(name, @over_limit(limit)) }
 
   if @size() <= max(limit, 1) { return [] }
   ids = @ids()
@@ -905,6 +903,15 @@ spec fn UndoTree.all_ids(self) -> [Id] {
 // The states that a trim to this limit is about, in the order that it takes them.
 pub spec fn UndoTree.over_limit(self, limit: Int) -> [Id] {
   trimming.first_to_go(@shape, @current, @size() - max(limit, 1))
+}
+
+// Whether this bookmark is on the first of these states that has any, and is its first by name.
+pub spec fn UndoTree.is_first_bookmark(self, name: Text, ids: [Id]) -> Bool {
+  any turn in 0..ids.size {
+    @bookmark(name) == ids[turn] and every other, id in @marks {
+      not ids[..turn].has(id) and (id != ids[turn] or name <= other)
+    }
+  }
 }
 
 // Whether this tree is `before` without exactly the states in `pruned`, and is otherwise the same.

@@ -69,15 +69,16 @@ fn Model.redo_path(self) -> List<Int> {
   path
 }
 
-// Returns the states that a trim would remove, oldest first, by taking them from a copy one by one.
+// Returns the states that a trim would remove, in turn, by taking them from a copy one by one.
 fn Model.trimmed(self, limit: Int) -> List<Int> {
-  var rest = copy self
+  var rest = copy self, turns = List<Int>()
   while rest.kept.size > max(limit, 1) {
     next = rest.kept.filter(state => rest.can_trim(state)).min() else panic("one can always go")
     rest.kept.retain(state => state != next)
+    turns.push(next)
   }
 
-  @kept.filter(state => not rest.kept.has(state))
+  turns
 }
 
 fn Model.can_trim(self, state: Int) -> Bool {
@@ -207,8 +208,12 @@ fn take_step(edit tree: UndoTree<Text>, edit model: Model, step: Step) {
     // The limit is anything from -1 to one more than the tree's size.
     :trim(choice) => {
       limit = model.kept.size + 1 - Int(choice) % (model.kept.size + 3)
-      doomed = model.trimmed(limit)
-      expect_pruning(edit model, doomed, () => tree.trim(limit))
+      turns = model.trimmed(limit)
+      if turns.flat_map(state => model.names_on([state])).first() is some(name) {
+        expect tree.trim(limit) fails Protected.bookmark(name)
+      } else {
+        expect_pruning(edit model, turns.sorted(), () => tree.trim(limit))
+      }
     }
     // The model doesn't change, since no later call should be able to tell.
     :reopen => {
@@ -357,6 +362,20 @@ test "it agrees with the model on every trim of every tree of six states" {
       compare(tree, model)
     }
   }
+}
+
+// The sessions above seldom have several bookmarks in the way of one trim.
+test "it agrees with the model on ever deeper trims of a tree with several bookmarks" {
+  var rng = random.new(each(0..100)), tree = UndoTree<Text>.new(content(0)), model = Model {}
+  size = 2 + rng.below(40)
+  var steps = List<Step>()
+  for state in 1..size { steps.extend([:go_to(u8(rng.below(state))), :record]) }
+  for name in Name.all { steps.push(:set_bookmark_at(name, u8(rng.below(size)))) }
+  steps.push(:go_to(u8(rng.below(size))))
+  for choice in 2..size by 5 { steps.push(:trim(u8(choice))) }
+
+  for step in steps { take_step(edit tree, edit model, step) }
+  compare(tree, model)
 }
 
 // Only a fork with three or more branches shows which one redo falls back on, and the sessions

@@ -1,0 +1,67 @@
+// Checks that the refusals which README.md calls quick take no longer in a long history than in a
+// short one. It draws the shapes, and the states that each call is about.
+import random
+import undotree { Id, Protected, UndoTree, UnknownId }
+
+const short = 3000
+const long = 300_000
+const few_hundred = 500
+
+type Growth = line | wide_fork | forking | scattered
+
+// Records states that all descend from the current one.
+fn grow(edit tree: UndoTree<Int>, growth: Growth, count: Int, edit rng: random.Rng) {
+  var made: List<Id> = [tree.current]
+  for n in 1..=count {
+    match growth {
+      :line => {}
+      :wide_fork => tree.go_to(made[0])
+      :forking => if n % 2 == 0 { tree.undo() }
+      :scattered => tree.go_to(made[rng.below(n)])
+    }
+
+    made.push(tree.record(n))
+  }
+}
+
+// Takes the best of many tries, so that a busy machine makes little difference.
+fn time_to_refuse(expected: Protected, prune: fn() fails UnknownId | Protected) -> Duration {
+  var best = 1h
+  for _ in 0..50 {
+    start = Clock.monotonic()
+    prune() catch Protected(reason) {
+      best = min(best, Clock.monotonic() - start)
+      if reason == expected { continue }
+    }
+
+    panic("pruning wasn't refused for the right reason")
+  }
+
+  best
+}
+
+// The oldest states all have their turns before any of those that are then grown from the last.
+fn time_to_refuse_trim(growth: Growth, count: Int, seed: Int) -> Duration {
+  var tree = UndoTree<Int>.new(0), rng = random.new(seed)
+  oldest = 1 + rng.below(few_hundred)
+  grow(edit tree, Growth.all[rng.below(Growth.all.size)], oldest, edit rng)
+  tree.set_bookmark_at("old", Id { number: rng.below(oldest) })
+  grow(edit tree, growth, count, edit rng)
+  limit = [1, 200, count][seed % 3]
+  time_to_refuse(:bookmark("old"), () => _ = tree.trim(limit))
+}
+
+fn check_no_slower<E>(what: Str, time_with: fn(Int) -> Duration fails E) fails E {
+  when_short = time_with(short)
+  when_long = time_with(long)
+  Console.print("{what}: {when_short}, and then {when_long}")
+  if when_long > when_short * 4 + 20us { panic("a refusal got slower as the history grew") }
+}
+
+fn main() {
+  for at, growth in Growth.all {
+    for seed in at * 6..(at + 1) * 6 {
+      check_no_slower("trim {growth} {seed}", count => time_to_refuse_trim(growth, count, seed))
+    }
+  }
+}
