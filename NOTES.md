@@ -1,12 +1,7 @@
 # Notes
 
 ## Open questions about the spec
-- **What should a trim do when a bookmarked state's turn comes?** The ticket only spares the current
-  state, but SPEC.md and rule 5 say that pruning which would remove a bookmarked one is refused and
-  changes nothing. So that trim is refused, and every other is as the ticket says. The cost is that
-  a bookmark on an old state lets the history grow past its limit, until it's moved or removed.
-  Passing over bookmarked states would hold the size down better, but would remove newer states
-  that the ticket's order keeps.
+None.
 
 ## Rules that must always hold
 1. I never lose a state, or find it changed, unless I prune it.
@@ -30,6 +25,7 @@
 12. What's left after a trim is one tree. Every survivor keeps its id, its contents and, apart from
     a new root, its parent.
 13. Pruning the abandoned states never takes my newest surviving state.
+14. A refused prune or trim changes nothing, and names something that's really in the way.
 
 ## Other rules that a user would notice
 - Recording always adds a state, even one that's equal to the current state.

@@ -65,7 +65,9 @@ _ = history.trim(200) catch Protected(_) {}  // A bookmark holds on to the past.
 
 `trim` works as if it removed one state at a time. Each time it takes the oldest state, other than the current one, that has no children left, or is the root and has just one, which becomes the root. So an abandoned branch goes from its tip, and the undo and redo paths can get shorter too. A limit below 1 counts as 1. It returns the removed states with their ids, oldest first, and isn't a visit.
 
-If any of those states has a bookmark, the whole trim fails with `Protected.bookmark(name)` and removes nothing. With the lines above, the history then grows past its limit until that bookmark is moved or removed, and each refused trim takes longer. If the limit matters more, catch the name, call `remove_bookmark` and trim again.
+If any of those states has a bookmark, the whole trim fails with `Protected.bookmark(name)` and removes nothing. It names a bookmark of the first bookmarked state whose turn comes, and the first by name if that has several. With the lines above, the history then grows past its limit until that bookmark is moved or removed. If the limit matters more, catch the name, call `remove_bookmark` and trim again.
+
+If that state and all whose turns come before it are among the oldest few hundred, the refusal takes no longer as more states are recorded, though it does look at every bookmark. Other refused trims may look at the whole history.
 
 ## Saving and restoring
 `save` turns a history into bytes, and `restore` makes a new history from them. You supply the conversions for one state, and the package touches no disk. This program adds a state to its history each time that it runs, and runs that overlap wait their turn. Its empty lock file stays behind, and mustn't be removed while any run is going. `stet needs --fix` lets it use both files.
@@ -127,7 +129,7 @@ _ = history.prune_outside(oldest) catch Protected(_) {}  // A bookmark holds on 
 
 With Ints as states, each took about 130 bytes, or about 300 after heavy pruning. A state that holds a large array in place can take five times its size, and is slower to prune, unless you put it in a `Box`. Your program can use pruned memory again, but a few scattered survivors can keep it from going back to the system: when one branch in 100 was kept, that came to 1,700 bytes a state.
 
-Recording, undoing, redoing and reading take constant or logarithmic time. A route, a jump, a chronological step, `undo_path` and `redo_path` take time for each state on the way. `prune` and `prune_outside` look at the states that they'd remove, the bookmarks, and the pruned state's siblings, but `prune_outside` of a recent state is refused without looking at the past. A prune that leaves the tree at under half of its peak also moves the survivors to smaller tables. `prune_abandoned` and the display calls look at the whole tree. So does `trim`, even if it's refused, unless the history is already within the limit. Trimming a million small states took 1 to 3 seconds, depending on the tree's shape.
+Recording, undoing, redoing and reading take constant or logarithmic time. A route, a jump, a chronological step, `undo_path` and `redo_path` take time for each state on the way. `prune` and `prune_outside` look at the states that they'd remove, the bookmarks, and the pruned state's siblings, but `prune_outside` of a recent state is refused without looking at the past. A prune that leaves the tree at under half of its peak also moves the survivors to smaller tables. `prune_abandoned` and the display calls look at the whole tree. `trim` looks at the bookmarks, at the states from the oldest to the newest that it removes, and at their siblings, unless the history is already within the limit. Trimming a million small states took 1 to 3 seconds, depending on the tree's shape.
 
 Saving or restoring a million small states took under a second, whatever the tree's shape. While they work, both calls hold a copy of every state's bytes, besides the save itself. Restoring takes time and memory in keeping with the bytes that it's given, whatever counts or ids they state.
 
@@ -139,7 +141,7 @@ Saving or restoring a million small states took under a second, whatever the tre
 - Stepping forward from the oldest state visits every survivor once, in order, and `earlier` steps to the survivor just before the current one.
 - The current state and every bookmarked state always exist. `prune` and `prune_outside` of a known id are refused exactly when they would remove one, and then change nothing. The refusal names the current state if that's in the way, and otherwise a bookmark that is.
 - Pruning removes exactly the states that the table says, and returns each once, oldest first. The others keep their parents, apart from a new root. `prune_abandoned` leaves the undo and redo paths as they were, and never takes the newest surviving state or its ancestors.
-- A trim removes exactly the states that taking them one at a time would, and leaves exactly as many as the limit, or the whole history if that's within it. It's refused exactly when one of those states has a bookmark, and then names such a bookmark and changes nothing.
+- A trim removes exactly the states that taking them one at a time would, and leaves exactly as many as the limit, or the whole history if that's within it. It's refused exactly when one of those states has a bookmark, and then changes nothing, and names the first bookmark by name of the first such state.
 - A route goes one parent at a time up to the nearest common ancestor, and one child at a time down to its end.
 - `ids`, `children` and `branch` list exactly the right states, oldest first, `bookmarks` lists each bookmark once, in the order of their names, and `rows` has one row for each state.
 - Saving and then restoring gives the same states, ids, parents, current state, bookmarks, next id and order of visits, and the same redo at every fork. It's only refused if a counter is above 2^62.
@@ -159,9 +161,9 @@ Saving and then restoring is proved for one pair of conversions, from a Text to 
 Your own release proves some of the package's claims again, for your type of state, which can take a minute the first time.
 
 ## What's only tested
-- A slow model of the spec checks every call after each step of many sessions. It, and some examples, are all that check which of several bookmarks a refusal names, the id or name in other calls' failures, the order of the rows, their lanes, depths and bookmarks, and the drawing. Examples check each failure's text, and the drawing is tried with every character.
+- A slow model of the spec checks every call after each step of many sessions. It, and some examples, are all that check which of several bookmarks a refused `prune` or `prune_outside` names, the id or name in other calls' failures, the order of the rows, their lanes, depths and bookmarks, and the drawing. Examples check each failure's text, and the drawing is tried with every character.
 - The model also checks every trim of every tree of six states.
-- test/large_trims.stet trims a million states in several shapes, with a limit on time, and trims after each of 50,000 edits.
+- test/large_trims.stet trims a million states in several shapes, with a limit on time, and trims after each of 50,000 edits, and of 200,000 with an old bookmark in the way.
 - The model's sessions also reopen their history, which is what checks that later calls answer as the original's would, that saving again gives the same bytes, and a save's size.
 - Examples check that each state is converted once, in order, and none after a failure or before a refusal. They also check the id in a failed save, the cause and the states in a failure, the version in a refusal, that a save is as FORMAT.md says and has nothing that was removed, that each kind of impossible history is refused, and that a save from version 1 still opens.
 - test/large_saves.stet saves and restores a million states in several shapes, with limits on time and memory.
@@ -169,5 +171,6 @@ Your own release proves some of the package's claims again, for your type of sta
 - test/memory.stet counts the bytes that a tree holds as it grows, moves, is pruned, is restored and loses bookmarks. In those runs, with Ints as states, it stays under 450 for each state and 250 for each bookmark, plus 64 KB. It also runs with Texts, and with arrays of 1 KB and 64 KB.
 - test/large.stet runs deep, wide and forking trees of a million states.
 - test/recent.stet checks that calls about recent states don't slow down as the past grows, and nor does a trim with nothing to remove.
+- test/quick_refusals.stet checks that a trim which soon comes to a bookmark is refused as quickly with 300,000 states as with 3,000.
 - test/every_call_is_proved.sh checks that no public call is left out of the proof that none panics or hangs.
 - test/release_as_a_user.sh adds the package to a new program, and releases that with a record and an uncopyable handle as states.

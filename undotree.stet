@@ -17,7 +17,7 @@ import ./tree/routes
 import ./tree/saves
 import ./tree/selections
 import ./tree/shape { Shape }
-import ./tree/trimming
+import ./tree/trimming { Trim }
 
 pub type Id = shape.Id
 pub type Route = routes.Route
@@ -43,7 +43,8 @@ pub UnknownBookmark is Shown {
 }
 
 // Pruning was refused, because it would have removed the current state or a bookmarked one. The
-// current state is reported first, and otherwise the first such bookmark by name.
+// current state is reported first, and otherwise the first such bookmark by name. A trim chooses
+// among just the bookmarks of the first bookmarked state whose turn comes.
 pub type Protected = current | bookmark(Text)
 
 pub Protected is Shown {
@@ -482,12 +483,67 @@ pub fn UndoTree.trim(edit self, limit: Int) -> ignorable List<Pruned<T>> fails P
   claim if fails Protected.bookmark(name) { @is_first_bookmark(name, @over_limit(limit)) }
 
   if @size() <= max(limit, 1) { return [] }
-  ids = @ids()
-  trim = trimming.down_to(@shape, ids, @current, max(limit, 1))
-  @check_unprotected(id => trim.doomed.has(id))
+  trim = @plan_trim(@size() - max(limit, 1))
   pruned = @remove(trim.doomed, trim.root)
-  proof counting.is_split(ids, @all_ids(), trim.doomed.keys())
+  proof counting.is_split((old self).all_ids(), @all_ids(), trim.doomed.keys())
   pruned
+}
+
+// Works out the first `count` states to go. It starts at the oldest, and stops once it has them
+// all, or soon after it comes to a bookmarked one.
+fn UndoTree.plan_trim(self, count: Int) -> Trim fails Protected {
+  spec turns = trimming.first_to_go(@shape, @current, count)
+
+  proved require 0 < count < @size()
+  claim if succeeds {
+    result.is_in_turn(@shape, @current) and result.doomed.size == count
+  }
+
+  claim succeeds == every _, id in @marks { not turns.has(id) }
+  claim never (fails Protected.current)
+  claim if fails Protected.bookmark(name) { @is_first_bookmark(name, turns) }
+
+  spec ids = @all_ids()
+  var trim = Trim.new(@shape), checked_at = 0
+  for done, entry in @states.iter() {
+    invariant _rest.entries().map(each => each.key) == ids[done..]
+    invariant trim.is_in_turn(@shape, @current) and trim.doomed.size < count
+    invariant every id: Id {
+      if trim.can_take(@shape, @current, id) { done == 0 or id > ids[done - 1] }
+    }
+
+    trim.take_up_to(@shape, @current, entry.key, count)
+
+    // A check visits every bookmark, so the next one waits until four times as many ids are done.
+    if trim.doomed.size == count or done / 4 > checked_at {
+      proof trimming.begins_alike(@shape, @current, trim.doomed.size, count)
+      @check_turns(trim.doomed)
+      checked_at = done
+    }
+
+    if trim.doomed.size == count { return trim }
+  }
+
+  proof trim.never_gets_stuck(@shape, ids, @current)
+  panic("every state but the current one can be trimmed")
+}
+
+fn UndoTree.check_turns(self, doomed: Set<Id>) fails Protected {
+  claim succeeds == every _, id in @marks { not doomed.has(id) }
+  claim never (fails Protected.current)
+  claim if fails Protected.bookmark(name) { @is_first_bookmark(name, doomed.keys()) }
+
+  turn = @marks.filter_map((_, id) => doomed.position(id)).min() else return
+  first = doomed.key_at(turn)
+  prove first == doomed.keys()[turn]
+  prove every _, id in @marks { not doomed.keys()[..turn].has(id) }
+  names = @marks.filter((_, id) => id == first).keys()
+  prove every name, id in @marks { names.has(name) == (id == first) }
+  if names.min() is some(name) {
+    prove every other, id in @marks { id != first or name <= other }
+    prove @bookmark(name) == first
+    fail Protected.bookmark(name)
+  }
 }
 
 fn UndoTree.check_unprotected(self, is_doomed: pure fn(Id) -> Bool) fails Protected {

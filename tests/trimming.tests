@@ -113,8 +113,7 @@ test "a trim that would take a bookmarked state is refused, and changes nothing"
   tree.set_bookmark_at("z", id(4))
   tree.set_bookmark_at("start", id(0))
   before = copy tree
-  expect tree.trim(each(4, 3)) fails Protected.bookmark("z")
-  expect tree.trim(each(2, 1, 0)) fails Protected.bookmark("start")
+  expect tree.trim(each(4, 3, 2, 1, 0)) fails Protected.bookmark("z")
   expect tree == before
 }
 

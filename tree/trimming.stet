@@ -1,6 +1,6 @@
 // Works out which states a trim removes. Nothing here changes the tree.
 import ./counting { lists_every_id }
-import ./shape { Id, Shape, is_ascending }
+import ./shape { Id, Shape }
 
 // The states that a trim has taken so far, and what that leaves.
 pub type Trim {
@@ -9,52 +9,41 @@ pub type Trim {
   children_taken: Map<Id, Int> = Map(),
 }
 
-// Takes the oldest state that can go, again and again, until only `limit` are left. `ids` is all of
-// the shape's, oldest first.
-pub fn down_to(shape: Shape, ids: [Id], current: Id, limit: Int) -> Trim {
-  proved require lists_every_id(shape, ids) and shape.has(current) and 1 <= limit <= ids.size
-  claim shape.is_tree_without(result.doomed, result.root) and not result.doomed.has(current)
-  claim result.doomed.size == ids.size - limit
-  claim result.doomed.keys() == first_to_go(shape, current, ids.size - limit)
-  claim terminates
+pub fn Trim.new(shape: Shape) -> Trim {
+  claim result.doomed.size == 0 and every current: Id { result.is_in_turn(shape, current) }
 
-  var trim = Trim { root: shape.root }
-  prove trim.is_sound(shape)
-  for done, id in ids {
-    invariant trim.is_sound(shape) and not trim.doomed.has(current)
-    invariant trim.doomed.size <= ids.size - limit
-    invariant trim.doomed.keys() == first_to_go(shape, current, trim.doomed.size)
-    invariant every other: Id {
-      if other != current and is_at_end(shape, trim.doomed.keys(), other) {
-        done == 0 or other > ids[done - 1]
-      }
-    }
+  Trim { root: shape.root }
+}
 
-    // Taking a state can only free its one neighbor. That's either its parent or the new root, so
-    // it's older than any other that could go, and one pass over the ids is enough.
-    var at = id
-    while at != current and trim.is_end(shape, at) {
-      invariant trim.is_sound(shape) and not trim.doomed.has(current)
-      invariant trim.doomed.size <= ids.size - limit
-      invariant trim.doomed.keys() == first_to_go(shape, current, trim.doomed.size)
-      invariant shape.has(at) and (at <= id or at == trim.root)
-      invariant every other: Id {
-        if other != current and is_at_end(shape, trim.doomed.keys(), other) {
-          other == at or other > id
-        }
-      }
-
-      decreases ids.size - trim.doomed.size
-
-      if ids.size - trim.doomed.size <= limit { return trim }
-      proof is_next(shape, current, trim.doomed.size, at)
-      at = trim.take_end(shape, at)
-    }
+// Takes the oldest state that can go, again and again, until that's newer than `id` or `count` have
+// gone in all. Call it with each id in turn, oldest first.
+pub fn Trim.take_up_to(edit self, shape: Shape, current: Id, id: Id, count: Int) {
+  proved require @is_in_turn(shape, current) and @doomed.size <= count and shape.has(id)
+  proved require every other: Id {
+    if @can_take(shape, current, other) { other >= id }
   }
 
-  proof leaves_only_current(shape, trim.doomed, trim.root, current)
-  proof pigeonhole(ids, id => id, trim.doomed.keys() + [current])
-  trim
+  claim @is_in_turn(shape, current) and @doomed.size <= count
+  claim @doomed.size == count or every other: Id {
+    if @can_take(shape, current, other) { other > id }
+  }
+
+  claim terminates
+
+  // Taking a state can only free its one neighbor. That's either its parent or the new root, so
+  // it's older than any other that could go, and one pass over the ids is enough.
+  var at = id
+  while @doomed.size < count and at <= id and at != current and @is_end(shape, at) {
+    invariant @is_in_turn(shape, current) and @doomed.size <= count and shape.has(at)
+    invariant every other: Id {
+      if @can_take(shape, current, other) { other == at or other > id }
+    }
+
+    decreases count - @doomed.size
+
+    proof is_next(shape, current, @doomed.size, at)
+    at = @take_end(shape, at)
+  }
 }
 
 // Whether a state is still there, and either has no children left or is the root with just one.
@@ -135,6 +124,41 @@ spec fn Trim.is_sound(self, shape: Shape) -> Bool {
   }
 }
 
+// Whether the states that were taken are just those whose turns come first.
+pub spec fn Trim.is_in_turn(self, shape: Shape, current: Id) -> Bool {
+  @is_sound(shape)
+    and not @doomed.has(current)
+    and @doomed.keys() == first_to_go(shape, current, @doomed.size)
+}
+
+pub spec fn Trim.can_take(self, shape: Shape, current: Id, id: Id) -> Bool {
+  id != current and is_at_end(shape, @doomed.keys(), id)
+}
+
+// A trim can carry on until just one state is left.
+pub proof fn Trim.never_gets_stuck(self, shape: Shape, ids: [Id], current: Id) {
+  require lists_every_id(shape, ids) and shape.has(current) and @is_in_turn(shape, current)
+  require every id: Id { not @can_take(shape, current, id) }
+  claim @doomed.size >= ids.size - 1
+
+  leaves_only_current(shape, @doomed, @root, current)
+  pigeonhole(ids, id => id, @doomed.keys() + [current])
+}
+
+// A deeper trim begins by taking the same states.
+pub proof fn begins_alike(shape: Shape, current: Id, fewer: Int, count: Int) {
+  spec start = first_to_go(shape, current, fewer)
+  spec whole = first_to_go(shape, current, count)
+
+  require 0 <= fewer <= count
+
+  claim start.size <= whole.size and whole[..start.size] == start
+
+  decreases count
+
+  if fewer < count { begins_alike(shape, current, fewer, count - 1) }
+}
+
 // The oldest state that can go is the one that goes next.
 proof fn is_next(shape: Shape, current: Id, count: Int, id: Id) {
   spec gone = first_to_go(shape, current, count)
@@ -207,7 +231,7 @@ proof fn is_below(shape: Shape, doomed: Set<Id>, top: Id, id: Id) {
   if shape.parent(id) is some(parent) { is_below(shape, doomed, top, parent) }
 }
 
-// A trim never gets stuck, since a tree of two or more states has two ends.
+// If nothing can go, only the current state is left, since a larger tree has two ends.
 proof fn leaves_only_current(shape: Shape, doomed: Set<Id>, root: Id, current: Id) {
   require shape.is_tree_without(doomed, root) and shape.has(current) and not doomed.has(current)
   require every id: Id { id == current or not is_at_end(shape, doomed.keys(), id) }
