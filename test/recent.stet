@@ -89,6 +89,29 @@ fn repeat_call(past: Past, mark: Mark, call: Call) {
   for _ in 0..calls { make_call(edit long.tree, long.fork, long.side, call) }
 }
 
+fn after_many_previews() -> UndoTree<Int> {
+  var tree = UndoTree<Int>.new(0)
+  tree.set_bookmark("start")
+  for n in 1..=100_000 { tree.record(n) }
+  for _ in 0..200_000 {
+    preview = tree.record(0)
+    tree.undo()
+    tree.prune(preview)
+  }
+
+  tree
+}
+
+fn refuse_to_forget(take tree: UndoTree<Int>) {
+  for number in [100_000, 99_900] {
+    for _ in 0..10_000 {
+      expect_refusal(:bookmark("start"), () => _ = tree.prune_outside(Id { number }))
+    }
+  }
+
+  if tree.size() != 100_001 { panic("a refusal removed some states") }
+}
+
 fn main() {
   for past in Past.all {
     for mark in Mark.all {
@@ -101,4 +124,7 @@ fn main() {
       }
     }
   }
+
+  tree = after_many_previews()
+  tasks.isolated(limits: tasks.Limits { cpu: :total(2s) }, () => refuse_to_forget(tree))
 }
