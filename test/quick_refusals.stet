@@ -51,6 +51,35 @@ fn time_to_refuse_trim(growth: Growth, count: Int, seed: Int) -> Duration {
   time_to_refuse(:bookmark("old"), () => _ = tree.trim(limit))
 }
 
+// Uses up some ids, and leaves the tree with the states that it had.
+fn record_and_prune(edit tree: UndoTree<Int>, count: Int) {
+  here = tree.current
+  top = tree.record(0)
+  for n in 1..count { tree.record(n) }
+  tree.go_to(here)
+  tree.prune(top)
+}
+
+// Among and after the newest survivors, there are gaps in the ids that can be as long as the past.
+fn time_to_refuse_prune_outside(growth: Growth, count: Int, seed: Int) -> Duration {
+  var tree = UndoTree<Int>.new(0), past_rng = random.new(seed), rng = random.new(seed)
+  tree.set_bookmark("start")
+  grow(edit tree, growth, count, edit past_rng)
+  for _ in 0..2 {
+    grow(edit tree, Growth.all[rng.below(Growth.all.size)], few_hundred / 2, edit rng)
+    record_and_prune(edit tree, [1, count / 4, count][rng.below(3)])
+  }
+
+  top = tree.ids()[tree.size() - 1 - rng.below(few_hundred)]
+  expected: Protected = if tree.branch(top).has(tree.current) {
+    :bookmark("start")
+  } else {
+    :current
+  }
+
+  time_to_refuse(expected, () => _ = tree.prune_outside(top))
+}
+
 fn check_no_slower<E>(what: Str, time_with: fn(Int) -> Duration fails E) fails E {
   when_short = time_with(short)
   when_long = time_with(long)
@@ -62,6 +91,10 @@ fn main() {
   for at, growth in Growth.all {
     for seed in at * 6..(at + 1) * 6 {
       check_no_slower("trim {growth} {seed}", count => time_to_refuse_trim(growth, count, seed))
+      check_no_slower(
+        "prune_outside {growth} {seed}",
+        count => time_to_refuse_prune_outside(growth, count, seed),
+      )
     }
   }
 }
