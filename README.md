@@ -129,7 +129,7 @@ _ = history.prune_outside(oldest) catch Protected(_) {}  // A bookmark holds on 
 
 With Ints as states, each took about 130 bytes, or about 300 after heavy pruning. A state that holds a large array in place can take five times its size, and is slower to prune, unless you put it in a `Box`. Your program can use pruned memory again, but a few scattered survivors can keep it from going back to the system: when one branch in 100 was kept, that came to 1,700 bytes a state.
 
-Recording, undoing, redoing and reading take constant or logarithmic time. A route, a jump, a chronological step, `undo_path` and `redo_path` take time for each state on the way. `prune` and `prune_outside` look at the states that they'd remove, the bookmarks, and the pruned state's siblings, but `prune_outside` of a recent state is refused without looking at the past. A prune that leaves the tree at under half of its peak also moves the survivors to smaller tables. `prune_abandoned` and the display calls look at the whole tree. `trim` looks at the bookmarks, at the states from the oldest to the newest that it removes, and at their siblings, unless the history is already within the limit. Trimming a million small states took 1 to 3 seconds, depending on the tree's shape.
+Recording, undoing, redoing and reading take constant or logarithmic time. A route, a jump, a chronological step, `undo_path` and `redo_path` take time for each state on the way. `prune` and `prune_outside` look at the states that they'd remove, the bookmarks, and the pruned state's siblings, but `prune_outside` of any of the newest few hundred survivors is refused without looking at the past, however many states have been pruned. A prune that leaves the tree at under half of its peak also moves the survivors to smaller tables. `prune_abandoned` and the display calls look at the whole tree. `trim` looks at the bookmarks, at the states from the oldest to the newest that it removes, and at their siblings, unless the history is already within the limit. Trimming a million small states took 1 to 3 seconds, depending on the tree's shape.
 
 Saving or restoring a million small states took under a second, whatever the tree's shape. While they work, both calls hold a copy of every state's bytes, besides the save itself. Restoring takes time and memory in keeping with the bytes that it's given, whatever counts or ids they state.
 
@@ -171,6 +171,6 @@ Your own release proves some of the package's claims again, for your type of sta
 - test/memory.stet counts the bytes that a tree holds as it grows, moves, is pruned, is restored and loses bookmarks. In those runs, with Ints as states, it stays under 450 for each state and 250 for each bookmark, plus 64 KB. It also runs with Texts, and with arrays of 1 KB and 64 KB.
 - test/large.stet runs deep, wide and forking trees of a million states.
 - test/recent.stet checks that calls about recent states don't slow down as the past grows, and nor does a trim with nothing to remove.
-- test/quick_refusals.stet checks that a trim which soon comes to a bookmark is refused as quickly with 300,000 states as with 3,000.
+- test/quick_refusals.stet checks that two refusals are about as quick with 300,000 states as with 3,000: a trim that soon comes to a bookmark, and `prune_outside` of a recent survivor after much pruning.
 - test/every_call_is_proved.sh checks that no public call is left out of the proof that none panics or hangs.
 - test/release_as_a_user.sh adds the package to a new program, and releases that with a record and an uncopyable handle as states.
