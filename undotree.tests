@@ -320,6 +320,22 @@ test "nor does a line break that was pasted from a word processor" {
   expect tree.draw(state => state) == "● #0 two lines [a b]"
 }
 
+test "a restored bookmark's control characters are drawn as spaces, and kept everywhere else" {
+  name = "a\u{1b}[2J\t\u{9b}b"
+  var theirs = UndoTree<Text>.new("blank")
+  theirs.set_bookmark(name)
+  var tree = UndoTree<Text>.restore(theirs.save(state => state.bytes), bytes => bytes.utf8_lossy())
+  expect tree.draw(state => state) == "● #0 blank [a [2J  b]"
+  expect tree.draw(_ => "\u{1b}[31mred") == "● #0 \u{1b}[31mred [a [2J  b]"
+  expect tree.rows()[0].bookmarks == [name] and tree.bookmarks() == [Bookmark { name, id: id(0) }]
+
+  tree.record("circle")
+  expect tree.trim(1) fails Protected.bookmark(name)
+  expect "{Protected.bookmark(name)}".contains(name) and "{UnknownBookmark { name }}".contains(name)
+  tree.go_to_bookmark(name)
+  expect tree.current == id(0)
+}
+
 // White space that isn't safe to print moves to another line, unless it's a tab.
 fn on_one_line(text: Str) -> Text {
   var line = ""
