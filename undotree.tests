@@ -348,17 +348,25 @@ fn on_one_line(text: Str) -> Text {
   line
 }
 
+fn with_spaces_for_controls(name: Str) -> Text {
+  name.char_list().map(char => if "{char}".has_controls() { " " } else { "{char}" }).join("")
+}
+
 fn expect_drawn_on_one_line(label: Str, name: Str) {
   var tree = UndoTree<Text>.new("<{label}>")
   tree.set_bookmark(name)
-  expect tree.draw(state => state) == "● #0 <{on_one_line(label)}> [{on_one_line(name)}]"
+  drawn_name = on_one_line(with_spaces_for_controls(name))
+  expect tree.draw(state => state) == "● #0 <{on_one_line(label)}> [{drawn_name}]"
 }
 
-test "any label and name are drawn as they are, but on one line" (label: Text, name: Text) {
+test "any label and name are drawn on one line, the name with no controls" (
+  label: Text,
+  name: Text,
+) {
   expect_drawn_on_one_line(label, name)
 }
 
-test "every character is drawn as it is, unless it breaks the line" {
+test "every character is drawn as it is, unless it breaks the line or is a control in a name" {
   for block in 0..0x1100 {
     var text = ""
     for code in block * 256..(block + 1) * 256 {

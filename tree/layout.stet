@@ -145,6 +145,9 @@ const line_breaks: List<Text> = ["\n", "\u{b}", "\u{c}", "\r", "\u{85}", "\u{202
 pub fn line(row: Row, label: Str, is_current: Bool) -> Text {
   proved require row.lane >= 0
 
+  // Only the caller's own label can put a control character in the drawing.
+  claim label.has_controls() or not result.has_controls()
+
   var text = if row.starts_side_branch {
     "│ ".repeat(row.lane - 1) + "├─"
   } else {
