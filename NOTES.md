@@ -26,6 +26,7 @@ None.
     a new root, its parent.
 13. Pruning the abandoned states never takes my newest surviving state.
 14. A refused prune or trim changes nothing, and names something that's really in the way.
+15. No bookmark's name puts a control character in the drawing.
 
 ## Other rules that a user would notice
 - Recording always adds a state, even one that's equal to the current state.
@@ -37,8 +38,9 @@ None.
 - When the branch that redo would take is pruned, redo takes the last visited of those that are left.
 - In the rows and the drawing, side branches come oldest first. If a state's largest branches are
   the same size, the newest of them stays in its lane.
-- In the drawing, each character that ends a line becomes a space. All others are kept, including
-  tabs and a terminal's escape codes.
+- In the drawing, each character that ends a line becomes a space, and so does each control
+  character in a bookmark's name. All others are kept, including a label's tabs and escape codes,
+  and marks that change the direction of text.
 - Removing bookmarks gives their memory back too.
 - A history has only one save, so another program has to write its states oldest first and its
   bookmarks in the order of their names. Any other order is refused as damaged.

@@ -55,6 +55,8 @@ Pruning that would remove the current state or a bookmarked one fails with `Prot
 
 Looking around changes the redo path, since jumps and steps in the order of creation are visits too. So it also changes what `prune_abandoned` removes. The newest surviving state and its ancestors always stay, but older work on another branch is only safe with a bookmark.
 
+In the drawing, each control character in a bookmark's name (U+0000 to U+001F, and U+007F to U+009F) becomes one space, as any line break does. Labels keep their other control characters, so that you can color them. Everywhere else, names stay exactly as they were given. That includes `rows()`, `bookmarks()` and failures' texts, so clean those before you print them if a save came from someone else.
+
 ## Trimming to a size
 A history doesn't remember or save a limit, so to keep 200 states, trim after each edit:
 
@@ -144,6 +146,7 @@ Saving or restoring a million small states took under a second, whatever the tre
 - A trim removes exactly the states that taking them one at a time would, and leaves exactly as many as the limit, or the whole history if that's within it. It's refused exactly when one of those states has a bookmark, and then changes nothing, and names the first bookmark by name of the first such state.
 - A route goes one parent at a time up to the nearest common ancestor, and one child at a time down to its end.
 - `ids`, `children` and `branch` list exactly the right states, oldest first, `bookmarks` lists each bookmark once, in the order of their names, and `rows` has one row for each state.
+- No bookmark's name puts a control character in its line of the drawing: if the label has none, nor does the line. Joining the lines, and what else they show, is only tested.
 - Saving and then restoring gives the same states, ids, parents, current state, bookmarks, next id and order of visits, and the same redo at every fork. It's only refused if a counter is above 2^62.
 - Whatever bytes you restore, you get a failure, or a history for which all of the above holds.
 - A save that's cut short, has bytes added or has any one byte changed is refused. Bytes are called not a save exactly when they lack the opening mark, and of an unknown version exactly when they name one.
@@ -161,7 +164,7 @@ Saving and then restoring is proved for one pair of conversions, from a Text to 
 Your own release proves some of the package's claims again, for your type of state, which can take a minute the first time.
 
 ## What's only tested
-- A slow model of the spec checks every call after each step of many sessions. It, and some examples, are all that check which of several bookmarks a refused `prune` or `prune_outside` names, the id or name in other calls' failures, the order of the rows, their lanes, depths and bookmarks, and the drawing. Examples check each failure's text, and the drawing is tried with every character.
+- A slow model of the spec checks every call after each step of many sessions. It, and some examples, are all that check which of several bookmarks a refused `prune` or `prune_outside` names, the id or name in other calls' failures, the order of the rows, their lanes, depths and bookmarks, and what the drawing shows. Examples check each failure's text, and the drawing is tried with every character.
 - The model also checks every trim of every tree of six states.
 - test/large_trims.stet trims a million states in several shapes, with a limit on time, and trims after each of 50,000 edits, and of 200,000 with an old bookmark in the way.
 - The model's sessions also reopen their history, which is what checks that later calls answer as the original's would, that saving again gives the same bytes, and a save's size.

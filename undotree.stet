@@ -699,7 +699,7 @@ pub fn UndoTree.rows(self) -> List<Row> {
 }
 
 // Draws `rows()` as text, with a line for each state and no line break at the end. The current
-// state has a filled circle, and bookmarks are in brackets.
+// state has a filled circle, and bookmarks are in brackets, with spaces for control characters.
 pub fn UndoTree.draw<T: Owned, E>(self, label: fn(T) -> Text fails E) -> Text fails E {
   var lines = List<Text>()
   for row in @rows() {
