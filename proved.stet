@@ -71,6 +71,12 @@ pub fn tidy_up(edit tree: UndoTree<Text>) {
 
   tree.prune_abandoned()
   proof keeps_undos(old tree, tree, tree.current)
+
+  // Without this step the proof is slow.
+  prove every id in (old tree).redos_from(tree.current) {
+    (old tree).is_in_use(id) and (old tree).is_within(id, id)
+  }
+
   proof keeps_redos(old tree, tree, tree.current)
 }
 

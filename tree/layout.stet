@@ -150,7 +150,7 @@ pub fn line(row: Row, label: Str, is_current: Bool) -> Text {
 
   proof lanes_have_no_controls(max(row.lane - 1, 0))
   proof lanes_have_no_controls(row.lane)
-  proof ascii_has_no_controls("{row.id}")
+  proof printable_has_no_controls("{row.id}")
   var text = if row.starts_side_branch {
     "│ ".repeat(row.lane - 1) + "├─"
   } else {
@@ -183,8 +183,6 @@ fn blank_controls(name: Str) -> Text {
 
   var text = ""
   for char in name.chars {
-    invariant not text.has_controls()
-
     text.push_char(if char is '\u{0}'..='\u{1f}' | '\u{7f}'..='\u{9f}' { ' ' } else { char })
   }
 
@@ -214,18 +212,18 @@ proof fn lanes_have_no_controls(count: Int) {
   if count > 0 {
     lanes_have_no_controls(count - 1)
     repeats_join_("│ ", 1, count - 1)
-    utf8_chars_join("│ ", "│ ".repeat(count - 1))
   }
 }
 
-proof fn ascii_has_no_controls(text: [u8]) {
+proof fn printable_has_no_controls(text: [u8]) {
   require every byte in text { ' ' <= byte <= '~' }
   claim has_no_controls(text)
   decreases text.size
 
-  if text.size > 0 { ascii_has_no_controls(text[1..]) }
+  if text.size > 0 { printable_has_no_controls(text[1..]) }
 }
 
+// A part either has no controls, like the space that replaces it, or can't be in such a text.
 proof fn replacing_adds_no_controls(text: Str, part: Str) {
   claim if has_no_controls(text) { has_no_controls(text.replace(part, " ")) }
 
