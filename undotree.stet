@@ -516,6 +516,7 @@ fn UndoTree.plan_trim(self, count: Int) -> Trim fails Protected {
   claim if fails Protected.bookmark(name) { @is_first_bookmark(name, turns) }
 
   spec ids = @all_ids()
+  oldest_marked = @marks.values().min()
   var trim = Trim.new(@shape), checked_at = 0
   for done, entry in @states.iter() {
     invariant _rest.entries().map(each => each.key) == ids[done..]
@@ -526,8 +527,10 @@ fn UndoTree.plan_trim(self, count: Int) -> Trim fails Protected {
 
     trim.take_up_to(@shape, @current, entry.key, count)
 
-    // A check visits every bookmark, so the next one waits until four times as many ids are done.
-    if trim.doomed.size == count or done / 4 > checked_at {
+    // A check visits every bookmark. So it waits until one of them could have been taken, and
+    // until four times as many ids are done as at the last check.
+    is_due = oldest_marked is some(marked) and marked <= entry.key and done / 4 > checked_at
+    if is_due or trim.doomed.size == count {
       proof trimming.begins_alike(@shape, @current, trim.doomed.size, count)
       @check_turns(trim.doomed)
       checked_at = done
