@@ -543,16 +543,17 @@ fn UndoTree.plan_trim(self, count: Int) -> Trim fails Protected {
   panic("every state but the current one can be trimmed")
 }
 
+// Refuses a trim at the first of these states that has a bookmark. The set is in the order of
+// turns.
 fn UndoTree.check_turns(self, doomed: Set<Id>) fails Protected {
   claim succeeds == every _, id in @marks { not doomed.has(id) }
   claim never (fails Protected.current)
   claim if fails Protected.bookmark(name) { @is_first_bookmark(name, doomed.keys()) }
 
   turn = @marks.filter_map((_, id) => doomed.position(id)).min() else return
-  first = doomed.key_at(turn)
-  prove first == doomed.keys()[turn]
+  spec first = doomed.keys()[turn]
   prove every _, id in @marks { not doomed.keys()[..turn].has(id) }
-  names = @marks.filter((_, id) => id == first).keys()
+  names = @marks.filter((_, id) => doomed.position(id) == turn).keys()
   prove every name, id in @marks { names.has(name) == (id == first) }
   if names.min() is some(name) {
     prove every other, id in @marks { id != first or name <= other }
