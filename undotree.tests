@@ -1,3 +1,5 @@
+import ./tests/helpers { Handle, id, ids, restore, save, states }
+
 test "a new tree has one state, and nowhere to go" {
   var tree = UndoTree<Text>.new("blank")
   expect tree.state() == "blank" and tree.size() == 1 and tree.current == tree.root()
@@ -26,8 +28,6 @@ test "recording an equal state still adds one" {
   expect tree.size() == 2
 }
 
-unique type Handle { slot: Int }
-
 test "a state needn't be copyable or comparable" {
   var tree = UndoTree<Handle>.new(Handle { slot: 1 })
   tree.record(Handle { slot: 2 })
@@ -51,10 +51,6 @@ fn grown(parents: [Int]) -> UndoTree<Int> {
 //         │   └ 5
 //         └ 4 ─ 6
 fn sample() -> UndoTree<Int> { grown([0, 1, 2, 1, 2, 4]) }
-
-fn id(number: Int) -> Id { Id { number } }
-
-fn ids(numbers: [Int]) -> List<Id> { numbers.map(id) }
 
 fn route(up: [Int], ancestor: Int, down: [Int]) -> Route {
   Route { up: ids(up), ancestor: id(ancestor), down: ids(down) }
@@ -140,8 +136,6 @@ test "any text is a name, and names are compared exactly" {
   for at, name in names { tree.set_bookmark_at(name, id(at)) }
   expect tree.bookmarks().map(mark => mark.name) == names
 }
-
-fn states(pruned: [Pruned<Int>]) -> List<Int> { pruned.map(each => each.state) }
 
 test "pruning removes a whole branch, and hands its states back" {
   var tree = sample()
@@ -324,7 +318,7 @@ test "a restored bookmark's control characters are drawn as spaces, and kept eve
   name = "a\u{1b}[2J\t\u{9b}b"
   var theirs = UndoTree<Text>.new("blank")
   theirs.set_bookmark(name)
-  var tree = UndoTree<Text>.restore(theirs.save(state => state.bytes), bytes => bytes.utf8_lossy())
+  var tree = restore(save(theirs))
   expect tree.draw(state => state) == "● #0 blank [a [2J  b]"
   expect tree.draw(_ => "\u{1b}[31mred") == "● #0 \u{1b}[31mred [a [2J  b]"
   expect tree.rows()[0].bookmarks == [name] and tree.bookmarks() == [Bookmark { name, id: id(0) }]

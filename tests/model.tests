@@ -1,6 +1,7 @@
 // Compares the package with a slow model that's written from SPEC.md, and shares no code with it.
 import random
-import undotree { Id, Protected, Pruned, UndoTree }
+import undotree { Protected, Pruned, UndoTree }
+import ./helpers { id, numbers, restore, save }
 
 type Name = red | green | blue
 
@@ -115,13 +116,7 @@ fn Model.picture(self, top: Int, margin: Str, starts_side_branch: Bool) -> List<
   picture + @picture(main, below, false)
 }
 
-fn id(number: Int) -> Id { Id { number } }
-
-fn numbers(ids: [Id]) -> List<Int> { ids.map(each => each.number) }
-
 fn content(state: Int) -> Text { "state {state}" }
-
-fn save(tree: UndoTree<Text>) -> List<u8> { tree.save(state => state.bytes) }
 
 // Expects `prune` to remove just the doomed states, unless the model refuses.
 fn expect_pruning(
@@ -218,7 +213,7 @@ fn take_step(edit tree: UndoTree<Text>, edit model: Model, step: Step) {
     // The model doesn't change, since no later call should be able to tell.
     :reopen => {
       bytes = save(tree)
-      tree = UndoTree<Text>.restore(bytes, state => state.utf8_lossy())
+      tree = restore(bytes)
       expect save(tree) == bytes
       own_bytes = model.kept.sum(state => content(state).size)
         + model.bookmarks.keys().sum(name => name.name.size)

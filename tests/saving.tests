@@ -1,25 +1,9 @@
 import codec
-import undotree { Id, Protected, Pruned, RestoreFailed, SaveFailed, UndoTree, UnknownId }
+import undotree { Protected, Pruned, RestoreFailed, SaveFailed, UndoTree, UnknownId }
 import ./by_hand { Draft, Mark, State }
-
-fn id(number: Int) -> Id { Id { number } }
-
-fn save(tree: UndoTree<Text>) -> List<u8> { tree.save(state => state.bytes) }
-
-fn restore(bytes: [u8]) -> UndoTree<Text> {
-  UndoTree<Text>.restore(bytes, state => state.utf8_lossy())
-}
+import ./helpers { Handle, id, restore, save, sketches }
 
 fn reopen(edit tree: UndoTree<Text>) { tree = restore(save(tree)) }
-
-fn sketches() -> UndoTree<Text> {
-  var tree = UndoTree<Text>.new("blank")
-  tree.record("circle")
-  tree.set_bookmark("first try")
-  tree.undo()
-  tree.record("square")
-  tree
-}
 
 test "a save is laid out as FORMAT.md says" {
   draft = Draft {
@@ -153,7 +137,6 @@ test "a save from version 1 still opens" {
   expect tree.record("next") == id(8)
 }
 
-unique type Handle { slot: Int }
 data Jammed { slot: Int }
 
 Jammed is Shown {

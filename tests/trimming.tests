@@ -1,19 +1,5 @@
-import undotree { Id, Protected, Pruned, UndoTree }
-
-fn id(number: Int) -> Id { Id { number } }
-
-fn numbers(ids: [Id]) -> List<Int> { ids.map(each => each.number) }
-
-// In these histories, each state is its own id's number.
-fn record(edit tree: UndoTree<Int>, first: Int, last: Int) {
-  for state in first..=last { expect tree.record(state) == id(state) }
-}
-
-fn line(last: Int) -> UndoTree<Int> {
-  var tree = UndoTree<Int>.new(0)
-  record(edit tree, 1, last)
-  tree
-}
+import undotree { Protected, UndoTree }
+import ./helpers { Handle, id, line, numbers, record, states }
 
 // Makes this tree, and leaves 6 as the current state.
 //   0 ┬ 1 ─ 2
@@ -27,11 +13,6 @@ fn three_attempts() -> UndoTree<Int> {
   }
 
   tree
-}
-
-fn states(pruned: [Pruned<Int>]) -> List<Int> {
-  expect pruned.all(each => each.id == id(each.state))
-  pruned.map(each => each.state)
 }
 
 test "a history that's within the limit is left as it is" {
@@ -92,8 +73,6 @@ test "a limit of 1 or less leaves just the current state" {
   expect numbers(tree.ids()) == [1] and not tree.can_undo() and not tree.can_redo()
   expect tree.trim(limit).is_empty()
 }
-
-unique type Handle { slot: Int }
 
 test "trimmed handles are handed back, before and after reopening" {
   var tree = UndoTree<Handle>.new(Handle { slot: 10 })

@@ -1,6 +1,7 @@
 // Gives `restore` bytes that have been damaged, or that another program wrote.
 import undotree { BadSave, Id, UndoTree }
 import ./by_hand { Draft, Mark, State, number, sealed }
+import ./helpers { save, sketches }
 
 // Returns why these bytes are refused, which has to be before any state is converted.
 fn refusal(bytes: [u8]) -> BadSave? {
@@ -16,14 +17,7 @@ fn refusal(bytes: [u8]) -> BadSave? {
   none
 }
 
-fn good_save() -> List<u8> {
-  var tree = UndoTree<Text>.new("blank")
-  tree.record("circle")
-  tree.set_bookmark("first try")
-  tree.undo()
-  tree.record("square")
-  tree.save(state => state.bytes)
-}
+fn good_save() -> List<u8> { save(sketches()) }
 
 test "bytes without the opening mark aren't a saved history" {
   expect refusal(each("", "hello", "a text that's longer than any header").bytes) == :not_a_save
