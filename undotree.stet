@@ -10,6 +10,7 @@ must only panic explicitly
 must terminate
 
 import sorted { SortedMap }
+import ./tree/bookmarks
 import ./tree/counting
 import ./tree/format { Save, SavedState }
 import ./tree/layout
@@ -22,7 +23,7 @@ import ./tree/trimming { Trim }
 pub type Id = shape.Id
 pub type Route = routes.Route
 pub type Row = layout.Row
-pub type Bookmark = format.Bookmark
+pub type Bookmark = bookmarks.Bookmark
 pub type BadSave = format.BadSave
 
 // A state that pruning removed, or that a failed restore had made. If it's a handle, this is the
@@ -367,7 +368,7 @@ pub fn UndoTree.bookmark(self, name: Str) -> Id? { @marks.get(name) }
 
 // Returns every bookmark, sorted by the bytes of its name.
 pub fn UndoTree.bookmarks(self) -> List<Bookmark> {
-  claim result.size == @marks.size and saves.are_in_order(result)
+  claim result.size == @marks.size and bookmarks.are_in_order(result)
   claim every mark: Bookmark { result.has(mark) == (@bookmark(mark.name) == mark.id) }
 
   var all = @marks.map((name, id) => Bookmark { name, id })

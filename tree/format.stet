@@ -2,6 +2,7 @@
 // to the layout needs a new version, and this one still has to be read.
 import crc
 import cursor { Cursor }
+import ./bookmarks { Bookmark }
 import ./shape { Id }
 
 // All that a save holds.
@@ -14,8 +15,6 @@ pub data Save {
 }
 
 pub data SavedState { id: Id, parent: Id, last_visit: Int, bytes: List<u8> }
-
-pub data Bookmark { name: Text, id: Id }
 
 // Why some bytes can't be restored.
 pub type BadSave = not_a_save | unknown_version(u32) | damaged

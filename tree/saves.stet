@@ -1,5 +1,6 @@
 // Goes between a tree's shape and what a save says about it.
-import ./format { BadSave, Bookmark, Save, SavedState, no_parent }
+import ./bookmarks { are_in_order }
+import ./format { BadSave, Save, SavedState, no_parent }
 import ./shape { Id, Shape }
 
 // A restored counter leaves room for about as many calls again, which would take over a century.
@@ -112,13 +113,6 @@ pub spec fn is_in(state: SavedState, shape: Shape) -> Bool {
   shape.has(state.id)
     and state.parent == (shape.parent(state.id) else no_parent)
     and state.last_visit == shape.last_visit(state.id)
-}
-
-// Whether these bookmarks are sorted by name, with no name repeated.
-pub spec fn are_in_order(marks: [Bookmark]) -> Bool {
-  every j in 0..marks.size {
-    every i in 0..j { marks[i].name < marks[j].name }
-  }
 }
 
 // A save leaves nothing about the shape open.
