@@ -14,6 +14,7 @@ import ./tree/bookmarks
 import ./tree/counting
 import ./tree/format { Save, SavedState }
 import ./tree/layout
+import ./tree/protection
 import ./tree/routes
 import ./tree/saves
 import ./tree/selections
@@ -24,6 +25,7 @@ pub type Id = shape.Id
 pub type Route = routes.Route
 pub type Row = layout.Row
 pub type Bookmark = bookmarks.Bookmark
+pub type Protected = protection.Protected
 pub type BadSave = format.BadSave
 
 // A state that pruning removed, or that a failed restore had made. If it's a handle, this is the
@@ -41,20 +43,6 @@ pub data UnknownBookmark { name: Text }
 
 pub UnknownBookmark is Shown {
   fn text(self) -> Text { "there is no bookmark named \"{@name}\"" }
-}
-
-// Pruning was refused, because it would have removed the current state or a bookmarked one. The
-// current state is reported first, and otherwise the first such bookmark by name. A trim chooses
-// among just the bookmarks of the first bookmarked state whose turn comes.
-pub type Protected = current | bookmark(Text)
-
-pub Protected is Shown {
-  fn text(self) -> Text {
-    match self {
-      :current => "pruning would remove the current state"
-      :bookmark(name) => "pruning would remove the state bookmarked as \"{name}\""
-    }
-  }
 }
 
 // Saving stopped, because the caller's conversion failed for this state.
@@ -407,7 +395,7 @@ pub fn UndoTree.prune(edit self, top: Id) -> ignorable List<Pruned<T>> fails Unk
 
   @check_known(top)
   doomed = selections.branch(@shape, top)
-  @check_unprotected(id => doomed.has(id))
+  protection.check(@current, @marks, id => doomed.has(id))
   proof @shape.is_within_root(@current)
   @remove(doomed, @shape.root)
 }
@@ -438,11 +426,11 @@ pub fn UndoTree.prune_outside(edit self, top: Id) -> ignorable List<Pruned<T>>
   // A bookmark can hold on to an ever longer past, so it's better to refuse without listing that.
   if selections.is_surely_small(@shape, top) or @is_in_newer_half(top) {
     kept = selections.branch(@shape, top)
-    @check_unprotected(id => not kept.has(id))
+    protection.check(@current, @marks, id => not kept.has(id))
   }
 
   doomed = selections.outside(@shape, top)
-  @check_unprotected(id => doomed.has(id))
+  protection.check(@current, @marks, id => doomed.has(id))
   @remove(doomed, top)
 }
 
@@ -533,7 +521,7 @@ fn UndoTree.plan_trim(self, count: Int) -> Trim fails Protected {
     is_due = oldest_marked is some(marked) and marked <= entry.key and done / 4 > checked_at
     if is_due or trim.doomed.size == count {
       proof trimming.begins_alike(@shape, @current, trim.doomed.size, count)
-      @check_turns(trim.doomed)
+      protection.check_turns(@marks, trim.doomed)
       checked_at = done
     }
 
@@ -542,38 +530,6 @@ fn UndoTree.plan_trim(self, count: Int) -> Trim fails Protected {
 
   proof trim.never_gets_stuck(@shape, ids, @current)
   panic("every state but the current one can be trimmed")
-}
-
-// Refuses a trim at the first of these states that has a bookmark. The set is in the order of
-// turns.
-fn UndoTree.check_turns(self, doomed: Set<Id>) fails Protected {
-  claim succeeds == every _, id in @marks { not doomed.has(id) }
-  claim never (fails Protected.current)
-  claim if fails Protected.bookmark(name) { @is_first_bookmark(name, doomed.keys()) }
-
-  turn = @marks.filter_map((_, id) => doomed.position(id)).min() else return
-  spec first = doomed.keys()[turn]
-  prove every _, id in @marks { not doomed.keys()[..turn].has(id) }
-  names = @marks.filter((_, id) => doomed.position(id) == turn).keys()
-  prove every name, id in @marks { names.has(name) == (id == first) }
-  if names.min() is some(name) {
-    prove every other, id in @marks { id != first or name <= other }
-    prove @bookmark(name) == first
-    fail Protected.bookmark(name)
-  }
-}
-
-fn UndoTree.check_unprotected(self, is_doomed: pure fn(Id) -> Bool) fails Protected {
-  claim succeeds == every id: Id {
-    if @is_protected(id) { not is_doomed(id) }
-  }
-
-  claim (fails Protected.current) == is_doomed(@current)
-  claim if fails Protected.bookmark(name) { @bookmark(name) is some(id) and is_doomed(id) }
-
-  if is_doomed(@current) { fail Protected.current }
-  names = @marks.filter((_, id) => is_doomed(id)).keys()
-  if names.min() is some(name) { fail Protected.bookmark(name) }
 }
 
 // This is the only place where states leave the tree.
@@ -949,7 +905,7 @@ pub spec fn UndoTree.redos_from(self, id: Id) -> [Id] {
 
 // Whether a state is the current one or has a bookmark.
 pub spec fn UndoTree.is_protected(self, id: Id) -> Bool {
-  id == @current or any _, marked in @marks { marked == id }
+  protection.is_protected(@current, @marks, id)
 }
 
 // Whether tidying up keeps a state for its own sake, and not just as the way to another.
@@ -980,11 +936,7 @@ pub spec fn UndoTree.over_limit(self, limit: Int) -> [Id] {
 
 // Whether this bookmark is on the first of these states that has any, and is its first by name.
 pub spec fn UndoTree.is_first_bookmark(self, name: Text, ids: [Id]) -> Bool {
-  any turn in 0..ids.size {
-    @bookmark(name) == ids[turn] and every other, id in @marks {
-      not ids[..turn].has(id) and (id != ids[turn] or name <= other)
-    }
-  }
+  protection.is_first_bookmark(@marks, name, ids)
 }
 
 // Whether this tree is `before` without exactly the states in `pruned`, and is otherwise the same.
