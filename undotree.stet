@@ -19,6 +19,7 @@ import ./tree/routes
 import ./tree/saves
 import ./tree/selections
 import ./tree/shape { Shape }
+import ./tree/shrinking { Peak }
 import ./tree/trimming { Trim }
 
 pub type Id = shape.Id
@@ -63,10 +64,10 @@ pub RestoreFailed<T, E: Shown> is Shown {
 // A tree of whole states, one of which is the current one. It's never empty.
 pub type UndoTree<T: Owned> {
   states: SortedMap<Id, T>,
-  states_peak: Size = 0,  // The most that pruning has found in `states` since it was last repacked.
+  states_peak: Peak = Peak {},
   shape: Shape,
   marks: Map<Text, Id> = Map(),
-  marks_peak: Size = 0,  // The most that a removal has found in `marks` since it was last shrunk.
+  marks_peak: Peak = Peak {},
   pub readonly current: Id,
 }
   claim @states.is_valid()
@@ -339,15 +340,9 @@ pub fn UndoTree.remove_bookmark(edit self, name: Str) -> ignorable Id? {
   claim result == (old self).bookmark(name) and @bookmark(name) is none
   claim @differs_only_in_bookmark(old self, name)
 
-  @marks_peak = max(@marks_peak, @marks.size)
+  size_before = @marks.size
   removed = @marks.swap_remove(name)
-
-  // Shrinking visits every bookmark, so it waits until enough have gone to pay for that.
-  if @marks.size < @marks_peak / 2 {
-    @marks.shrink_to_fit()
-    @marks_peak = @marks.size
-  }
-
+  if @marks_peak.note_removal(size_before, @marks.size) { @marks.shrink_to_fit() }
   removed
 }
 
@@ -551,15 +546,9 @@ fn UndoTree.remove(edit self, doomed: Set<Id>, root: Id) -> List<Pruned<T>> {
     @shape.is_within_both(old @shape, @current, top)
   }
 
-  @states_peak = max(@states_peak, @states.size)
+  size_before = @states.size
   pruned = take_states(edit @states, oldest_first(doomed))
-
-  // Repacking moves every state, so it waits until enough have gone to pay for that.
-  if @states.size < @states_peak / 2 {
-    repack(edit @states)
-    @states_peak = @states.size
-  }
-
+  if @states_peak.note_removal(size_before, @states.size) { repack(edit @states) }
   pruned
 }
 

@@ -1,5 +1,4 @@
-// Refuses pruning that would take the current state or a bookmarked one, and says what's in the
-// way.
+// Refuses pruning that would take the current state or a bookmarked one.
 import ./shape { Id }
 
 // Pruning was refused, because it would have removed the current state or a bookmarked one. The

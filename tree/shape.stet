@@ -1,5 +1,6 @@
 // The shape of an undo tree: which state was made from which, and the branch that redo takes from
 // each. It knows nothing of the states themselves, so no change to it can touch one.
+import ./shrinking { Peak }
 
 // Identifies a state within one tree. Numbers start at 0, rise in the order that states are made,
 // and are never reused.
@@ -23,7 +24,7 @@ pub type Shape {
   pub readonly root: Id,
   pub readonly next_number: Int,
   pub readonly visits: Int = 0,  // The clock for each node's `last_visit`.
-  removed_since_shrink: Int = 0,
+  nodes_peak: Peak = Peak {},
 }
   claim @nodes.has(@root)
   claim every id, _ in @nodes { @root <= id and 0 <= id.number < @next_number }
@@ -39,8 +40,8 @@ pub type Shape {
   }
   claim every _, node in @nodes { is_ascending(node.children) }
   claim every _, node in @nodes { node.has_valid_redo() }
-  // The table is shrunk before more nodes have left it than remain.
-  claim 0 <= @removed_since_shrink <= @nodes.size
+  // The table is shrunk once it has under half of its peak.
+  claim @nodes_peak.size / 2 <= @nodes.size
   // No two branches have the same rank, and redo leads to the child with the highest.
   claim every _, node in @nodes { 0 <= node.last_visit <= @visits }
   claim every a: Id {
@@ -157,6 +158,7 @@ pub fn Shape.remove(edit self, doomed: Set<Id>, root: Id) {
     if @has(id) { @last_visit(id) == (old self).last_visit(id) }
   }
 
+  size_before = @nodes.size
   parents = surviving_parents(@nodes, doomed)
   remove_nodes(edit @nodes, doomed)
   spec survivors = @nodes
@@ -189,12 +191,7 @@ pub fn Shape.remove(edit self, doomed: Set<Id>, root: Id) {
     }
   }
 
-  // Shrinking visits every node, so it waits until enough have gone to pay for that.
-  @removed_since_shrink += doomed.size
-  if @removed_since_shrink > @nodes.size {
-    @nodes.shrink_to_fit()
-    @removed_since_shrink = 0
-  }
+  if @nodes_peak.note_removal(size_before, @nodes.size) { @nodes.shrink_to_fit() }
 }
 
 // Returns the states that lose a child. It's a set so that each is mended once, however many of its
