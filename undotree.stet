@@ -20,18 +20,16 @@ import ./tree/saves
 import ./tree/selections
 import ./tree/shape { Shape }
 import ./tree/shrinking { Peak }
+import ./tree/storage
 import ./tree/trimming { Trim }
 
 pub type Id = shape.Id
 pub type Route = routes.Route
 pub type Row = layout.Row
 pub type Bookmark = bookmarks.Bookmark
+pub type Pruned<T> = storage.Pruned<T>
 pub type Protected = protection.Protected
 pub type BadSave = format.BadSave
-
-// A state that pruning removed, or that a failed restore had made. If it's a handle, this is the
-// time to release it.
-pub data Pruned<T> { id: Id, state: T }
 
 // The tree has no state with this id, because it was pruned or never made.
 pub data UnknownId { id: Id }
@@ -139,7 +137,7 @@ pub fn UndoTree.branch(self, top: Id) -> List<Id> {
   claim every id: Id { result.has(id) == (@has(top) and @is_within(id, top)) }
   claim is_ascending(result)
 
-  if @has(top) { oldest_first(selections.branch(@shape, top)) } else { [] }
+  if @has(top) { selections.oldest_first(selections.branch(@shape, top)) } else { [] }
 }
 
 // Adds a state as a child of the current one, and moves to it. Any states that had been undone stay
@@ -245,7 +243,7 @@ pub fn UndoTree.ids(self) -> List<Id> {
   claim every id: Id { result.has(id) == @has(id) }
   claim is_ascending(result)
 
-  ids_in(@states)
+  storage.ids_in(@states)
 }
 
 // Returns the most recently made state that survives.
@@ -547,86 +545,8 @@ fn UndoTree.remove(edit self, doomed: Set<Id>, root: Id) -> List<Pruned<T>> {
   }
 
   size_before = @states.size
-  pruned = take_states(edit @states, oldest_first(doomed))
-  if @states_peak.note_removal(size_before, @states.size) { repack(edit @states) }
-  pruned
-}
-
-// Moves the states to a new map. One that has shrunk keeps hundreds of spare slots, each as large
-// as a state.
-fn repack<T: Owned>(edit states: SortedMap<Id, T>) {
-  proved require states.is_valid()
-  claim states.is_valid() and every id: Id { identical(states.get(id), (old states).get(id)) }
-
-  ids = ids_in(states)
-  kept = take_states(edit states, ids)
-  states = SortedMap.new()
-  for done, each in take kept {
-    invariant states.is_valid()
-    invariant every id: Id {
-      if ids[..done].has(id) {
-        identical(states.get(id), (old states).get(id))
-      } else {
-        not states.has(id)
-      }
-    }
-
-    _ = states.put(each.id, take each.state)
-  }
-}
-
-fn ids_in<T: Owned>(states: SortedMap<Id, T>) -> List<Id> {
-  proved require states.is_valid()
-  claim is_ascending(result) and every id: Id { result.has(id) == states.has(id) }
-
-  // Without these steps the proof is slow, and is lost for some types of state.
-  proof states.is_ascending_when_valid()
-  spec entries = states.entries()
-  prove every j in 0..entries.size {
-    every i in 0..j { entries[i].key < entries[j].key }
-  }
-
-  states.keys()
-}
-
-fn oldest_first(ids: Set<Id>) -> List<Id> {
-  claim is_ascending(result) and every id: Id { result.has(id) == ids.has(id) }
-
-  ids.keys().sorted()
-}
-
-fn take_states<T: Owned>(edit states: SortedMap<Id, T>, ids: [Id]) -> List<Pruned<T>> {
-  proved require states.is_valid() and is_ascending(ids)
-  proved require every id in ids { states.has(id) }
-  claim states.is_valid() and result.size == ids.size
-  claim is_ascending(result.map(each => each.id))
-  claim every at, each in result {
-    each.id == ids[at] and identical((old states).get(each.id), some(each.state))
-  }
-
-  claim every id: Id {
-    if ids.has(id) { not states.has(id) } else { identical(states.get(id), (old states).get(id)) }
-  }
-
-  var pruned = List<Pruned<T>>()
-  for done, id in ids {
-    invariant states.is_valid() and pruned.size == done
-    invariant every at, each in pruned {
-      each.id == ids[at] and identical((old states).get(each.id), some(each.state))
-    }
-
-    invariant every other: Id {
-      if ids[..done].has(other) {
-        not states.has(other)
-      } else {
-        identical(states.get(other), (old states).get(other))
-      }
-    }
-
-    state = states.remove(id) else panic("every id in the shape has a state")
-    pruned.push(Pruned { id, state })
-  }
-
+  pruned = storage.take_states(edit @states, selections.oldest_first(doomed))
+  if @states_peak.note_removal(size_before, @states.size) { storage.repack(edit @states) }
   pruned
 }
 
@@ -775,7 +695,8 @@ pub fn UndoTree.restore<T: Owned, E>(bytes: [u8], from_bytes: fn([u8]) -> T fail
     }
 
     state = from_bytes(each.bytes) catch cause {
-      fail RestoreFailed { id: each.id, cause, made: take_states(edit states, ids_in(states)) }
+      made = storage.take_states(edit states, storage.ids_in(states))
+      fail RestoreFailed { id: each.id, cause, made }
     }
 
     _ = states.put(each.id, state)

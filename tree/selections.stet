@@ -1,5 +1,5 @@
 // Works out which states each kind of pruning is about. Nothing here changes the tree.
-import ./shape { Id, Shape }
+import ./shape { Id, Shape, is_ascending }
 
 // Returns `top` and all that descends from it.
 pub fn branch(shape: Shape, top: Id) -> Set<Id> {
@@ -48,6 +48,12 @@ pub fn off_the_way_to(shape: Shape, tips: [Id]) -> Set<Id> {
   }
 
   Set.of(shape.nodes.keys().filter(id => not kept.has(id)))
+}
+
+pub fn oldest_first(ids: Set<Id>) -> List<Id> {
+  claim is_ascending(result) and every id: Id { result.has(id) == ids.has(id) }
+
+  ids.keys().sorted()
 }
 
 // It stops at the first state that's already kept, so tips that share a past only climb it once.

@@ -1,0 +1,83 @@
+// Looks after the map that holds a tree's states. It knows nothing of how they're linked.
+//
+// This module is generic, so undotree.stet's warning about guards applies here too.
+import sorted { SortedMap }
+import ./shape { Id, is_ascending }
+
+// A state that pruning removed, or that a failed restore had made. If it's a handle, this is the
+// time to release it.
+pub data Pruned<T> { id: Id, state: T }
+
+// Returns every id, oldest first.
+pub fn ids_in<T: Owned>(states: SortedMap<Id, T>) -> List<Id> {
+  proved require states.is_valid()
+  claim is_ascending(result) and every id: Id { result.has(id) == states.has(id) }
+
+  // Without these steps the proof is slow, and is lost for some types of state.
+  proof states.is_ascending_when_valid()
+  spec entries = states.entries()
+  prove every j in 0..entries.size {
+    every i in 0..j { entries[i].key < entries[j].key }
+  }
+
+  states.keys()
+}
+
+// Removes these states from the map, and returns them.
+pub fn take_states<T: Owned>(edit states: SortedMap<Id, T>, ids: [Id]) -> List<Pruned<T>> {
+  proved require states.is_valid() and is_ascending(ids)
+  proved require every id in ids { states.has(id) }
+  claim states.is_valid() and result.size == ids.size
+  claim is_ascending(result.map(each => each.id))
+  claim every at, each in result {
+    each.id == ids[at] and identical((old states).get(each.id), some(each.state))
+  }
+
+  claim every id: Id {
+    if ids.has(id) { not states.has(id) } else { identical(states.get(id), (old states).get(id)) }
+  }
+
+  var pruned = List<Pruned<T>>()
+  for done, id in ids {
+    invariant states.is_valid() and pruned.size == done
+    invariant every at, each in pruned {
+      each.id == ids[at] and identical((old states).get(each.id), some(each.state))
+    }
+
+    invariant every other: Id {
+      if ids[..done].has(other) {
+        not states.has(other)
+      } else {
+        identical(states.get(other), (old states).get(other))
+      }
+    }
+
+    state = states.remove(id) else panic("every id in the shape has a state")
+    pruned.push(Pruned { id, state })
+  }
+
+  pruned
+}
+
+// Moves the states to a new map. One that has shrunk keeps hundreds of spare slots, each as large
+// as a state.
+pub fn repack<T: Owned>(edit states: SortedMap<Id, T>) {
+  proved require states.is_valid()
+  claim states.is_valid() and every id: Id { identical(states.get(id), (old states).get(id)) }
+
+  ids = ids_in(states)
+  kept = take_states(edit states, ids)
+  states = SortedMap.new()
+  for done, each in take kept {
+    invariant states.is_valid()
+    invariant every id: Id {
+      if ids[..done].has(id) {
+        identical(states.get(id), (old states).get(id))
+      } else {
+        not states.has(id)
+      }
+    }
+
+    _ = states.put(each.id, take each.state)
+  }
+}
