@@ -21,7 +21,7 @@ import ./tree/selections
 import ./tree/shape { Shape }
 import ./tree/shrinking { Peak }
 import ./tree/storage
-import ./tree/trimming { Trim }
+import ./tree/trimming
 
 pub type Id = shape.Id
 pub type Route = routes.Route
@@ -477,52 +477,14 @@ pub fn UndoTree.trim(edit self, limit: Int) -> ignorable List<Pruned<T>> fails P
   claim if fails Protected.bookmark(name) { @is_first_bookmark(name, @over_limit(limit)) }
 
   if @size() <= max(limit, 1) { return [] }
-  trim = @plan_trim(@size() - max(limit, 1))
+  trim = trimming.plan(@shape, @states, @current, @marks, @size() - max(limit, 1))
   pruned = @remove(trim.doomed, trim.root)
-  proof counting.is_split((old self).all_ids(), @all_ids(), trim.doomed.keys())
+  proof counting.is_split(
+    storage.all_ids(old @states),
+    storage.all_ids(@states),
+    trim.doomed.keys(),
+  )
   pruned
-}
-
-// Works out the first `count` states to go. It starts at the oldest, and stops once it has them
-// all, or soon after it comes to a bookmarked one.
-fn UndoTree.plan_trim(self, count: Int) -> Trim fails Protected {
-  spec turns = trimming.first_to_go(@shape, @current, count)
-
-  proved require 0 < count < @size()
-  claim if succeeds {
-    result.is_in_turn(@shape, @current) and result.doomed.size == count
-  }
-
-  claim succeeds == every _, id in @marks { not turns.has(id) }
-  claim never (fails Protected.current)
-  claim if fails Protected.bookmark(name) { @is_first_bookmark(name, turns) }
-
-  spec ids = @all_ids()
-  oldest_marked = @marks.values().min()
-  var trim = Trim.new(@shape), checked_at = 0
-  for done, entry in @states.iter() {
-    invariant _rest.entries().map(each => each.key) == ids[done..]
-    invariant trim.is_in_turn(@shape, @current) and trim.doomed.size < count
-    invariant every id: Id {
-      if trim.can_take(@shape, @current, id) { done == 0 or id > ids[done - 1] }
-    }
-
-    trim.take_up_to(@shape, @current, entry.key, count)
-
-    // A check visits every bookmark. So it waits until one of them could have been taken, and
-    // until four times as many ids are done as at the last check.
-    is_due = oldest_marked is some(marked) and marked <= entry.key and done / 4 > checked_at
-    if is_due or trim.doomed.size == count {
-      proof trimming.begins_alike(@shape, @current, trim.doomed.size, count)
-      protection.check_turns(@marks, trim.doomed)
-      checked_at = done
-    }
-
-    if trim.doomed.size == count { return trim }
-  }
-
-  proof trim.never_gets_stuck(@shape, ids, @current)
-  panic("every state but the current one can be trimmed")
 }
 
 // This is the only place where states leave the tree.
@@ -821,22 +783,6 @@ pub spec fn UndoTree.is_protected(self, id: Id) -> Bool {
 // Whether tidying up keeps a state for its own sake, and not just as the way to another.
 pub spec fn UndoTree.is_in_use(self, id: Id) -> Bool {
   @is_protected(id) or id == @newest() or @redos_from(@current).has(id)
-}
-
-// The same as `ids`, for a proof about a tree whose ids the code doesn't list.
-spec fn UndoTree.all_ids(self) -> [Id] {
-  claim result.size == @size() and is_ascending(result)
-  claim every id: Id { result.has(id) == @has(id) }
-
-  proof @states.is_ascending_when_valid()
-  proof @states.size_counts_entries()
-
-  spec entries = @states.entries()
-  prove every j in 0..entries.size {
-    every i in 0..j { entries[i].key < entries[j].key }
-  }
-
-  entries.map(entry => entry.key)
 }
 
 // The states that a trim to this limit is about, in the order that it takes them.

@@ -81,3 +81,20 @@ pub fn repack<T: Owned>(edit states: SortedMap<Id, T>) {
     _ = states.put(each.id, take each.state)
   }
 }
+
+// The same as `ids_in`, for a proof about a map whose ids the code doesn't list.
+pub spec fn all_ids<T: Owned>(states: SortedMap<Id, T>) -> [Id] {
+  require states.is_valid()
+  claim result.size == states.size and is_ascending(result)
+  claim every id: Id { result.has(id) == states.has(id) }
+
+  proof states.is_ascending_when_valid()
+  proof states.size_counts_entries()
+
+  spec entries = states.entries()
+  prove every j in 0..entries.size {
+    every i in 0..j { entries[i].key < entries[j].key }
+  }
+
+  entries.map(entry => entry.key)
+}

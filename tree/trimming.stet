@@ -1,6 +1,9 @@
 // Works out which states a trim removes. Nothing here changes the tree.
+import sorted { SortedMap }
 import ./counting { lists_every_id }
+import ./protection { Protected, is_first_bookmark }
 import ./shape { Id, Shape }
+import ./storage
 
 // The states that a trim has taken so far, and what that leaves.
 pub type Trim {
@@ -9,7 +12,59 @@ pub type Trim {
   children_taken: Map<Id, Int> = Map(),
 }
 
-pub fn Trim.new(shape: Shape) -> Trim {
+// Works out the first `count` states to go. It starts at the oldest, and stops once it has them
+// all, or soon after it comes to a bookmarked one.
+//
+// It takes `states` only to walk the ids in order without listing them all. That makes it generic,
+// so undotree.stet's warning about guards applies here too.
+pub fn plan<T: Owned>(
+  shape: Shape,
+  states: SortedMap<Id, T>,
+  current: Id,
+  marks: Map<Text, Id>,
+  count: Int,
+) -> Trim fails Protected {
+  spec turns = first_to_go(shape, current, count)
+
+  proved require states.is_valid() and every id: Id { states.has(id) == shape.has(id) }
+  proved require shape.has(current) and 0 < count < states.size
+  claim if succeeds {
+    result.is_in_turn(shape, current) and result.doomed.size == count
+  }
+
+  claim succeeds == every _, id in marks { not turns.has(id) }
+  claim never (fails Protected.current)
+  claim if fails Protected.bookmark(name) { is_first_bookmark(marks, name, turns) }
+
+  spec ids = storage.all_ids(states)
+  oldest_marked = marks.values().min()
+  var trim = Trim.new(shape), checked_at = 0
+  for done, entry in states.iter() {
+    invariant _rest.entries().map(each => each.key) == ids[done..]
+    invariant trim.is_in_turn(shape, current) and trim.doomed.size < count
+    invariant every id: Id {
+      if trim.can_take(shape, current, id) { done == 0 or id > ids[done - 1] }
+    }
+
+    trim.take_up_to(shape, current, entry.key, count)
+
+    // A check visits every bookmark. So it waits until one of them could have been taken, and
+    // until four times as many ids are done as at the last check.
+    is_due = oldest_marked is some(marked) and marked <= entry.key and done / 4 > checked_at
+    if is_due or trim.doomed.size == count {
+      proof begins_alike(shape, current, trim.doomed.size, count)
+      protection.check_turns(marks, trim.doomed)
+      checked_at = done
+    }
+
+    if trim.doomed.size == count { return trim }
+  }
+
+  proof trim.never_gets_stuck(shape, ids, current)
+  panic("every state but the current one can be trimmed")
+}
+
+fn Trim.new(shape: Shape) -> Trim {
   claim result.doomed.size == 0 and every current: Id { result.is_in_turn(shape, current) }
 
   Trim { root: shape.root }
@@ -17,7 +72,7 @@ pub fn Trim.new(shape: Shape) -> Trim {
 
 // Takes the oldest state that can go, again and again, until that's newer than `id` or `count` have
 // gone in all. Call it with each id in turn, oldest first.
-pub fn Trim.take_up_to(edit self, shape: Shape, current: Id, id: Id, count: Int) {
+fn Trim.take_up_to(edit self, shape: Shape, current: Id, id: Id, count: Int) {
   proved require @is_in_turn(shape, current) and @doomed.size <= count and shape.has(id)
   proved require every other: Id {
     if @can_take(shape, current, other) { other >= id }
@@ -131,12 +186,12 @@ pub spec fn Trim.is_in_turn(self, shape: Shape, current: Id) -> Bool {
     and @doomed.keys() == first_to_go(shape, current, @doomed.size)
 }
 
-pub spec fn Trim.can_take(self, shape: Shape, current: Id, id: Id) -> Bool {
+spec fn Trim.can_take(self, shape: Shape, current: Id, id: Id) -> Bool {
   id != current and is_at_end(shape, @doomed.keys(), id)
 }
 
 // A trim can carry on until just one state is left.
-pub proof fn Trim.never_gets_stuck(self, shape: Shape, ids: [Id], current: Id) {
+proof fn Trim.never_gets_stuck(self, shape: Shape, ids: [Id], current: Id) {
   require lists_every_id(shape, ids) and shape.has(current) and @is_in_turn(shape, current)
   require every id: Id { not @can_take(shape, current, id) }
   claim @doomed.size >= ids.size - 1
@@ -146,7 +201,7 @@ pub proof fn Trim.never_gets_stuck(self, shape: Shape, ids: [Id], current: Id) {
 }
 
 // A deeper trim begins by taking the same states.
-pub proof fn begins_alike(shape: Shape, current: Id, fewer: Int, count: Int) {
+proof fn begins_alike(shape: Shape, current: Id, fewer: Int, count: Int) {
   spec start = first_to_go(shape, current, fewer)
   spec whole = first_to_go(shape, current, count)
 
