@@ -415,28 +415,10 @@ pub fn UndoTree.prune_outside(edit self, top: Id) -> ignorable List<Pruned<T>>
   }
 
   @check_known(top)
-
-  // A bookmark can hold on to an ever longer past, so it's better to refuse without listing that.
-  if selections.is_surely_small(@shape, top) or @is_in_newer_half(top) {
-    kept = selections.branch(@shape, top)
-    protection.check(@current, @marks, id => not kept.has(id))
-  }
-
-  doomed = selections.outside(@shape, top)
+  is_recent = storage.is_recent(@states, top, @shape.next_number)
+  doomed = selections.Outside.new(@shape, top, is_recent)
   protection.check(@current, @marks, id => doomed.has(id))
-  @remove(doomed, top)
-}
-
-// Whether more survivors are older than this one than newer. Pruning leaves gaps in the ids, so it
-// counts in from both ends, which takes a step for each state on the shorter side.
-fn UndoTree.is_in_newer_half(self, id: Id) -> Bool {
-  var newest_first = @states.iter().descending()
-  for oldest in @states.iter() {
-    if oldest.key == id { return false }
-    if newest_first.next()?.key == id { return true }
-  }
-
-  false
+  @remove(doomed.into_set(@shape, top), top)
 }
 
 // Removes each state that's neither on the way to the current state, the newest one or a bookmark,

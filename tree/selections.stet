@@ -9,8 +9,39 @@ pub fn branch(shape: Shape, top: Id) -> Set<Id> {
   branch_except(shape, top, none)
 }
 
+// The states outside a branch. A bookmark can hold on to an ever longer past, and refusing to prune
+// that shouldn't cost a look at it. So for a recent branch, only the branch is listed at first.
+pub type Outside = listed(Set<Id>) | all_but(Set<Id>)
+
+pub fn Outside.new(shape: Shape, top: Id, is_recent: Bool) -> Outside {
+  proved require shape.has(top)
+  claim result.surrounds(shape, top)
+
+  if is_recent { :all_but(branch(shape, top)) } else { :listed(outside(shape, top)) }
+}
+
+// Whether one of the tree's states is outside the branch.
+pub fn Outside.has(self, id: Id) -> Bool {
+  match self {
+    :listed(ids) => ids.has(id)
+    :all_but(kept) => not kept.has(id)
+  }
+}
+
+pub fn Outside.into_set(take self, shape: Shape, top: Id) -> Set<Id> {
+  proved require shape.has(top) and @surrounds(shape, top)
+  claim every id: Id {
+    result.has(id) == (shape.has(id) and not shape.is_within(id, top))
+  }
+
+  match take self {
+    :listed(ids) => ids
+    :all_but(_) => outside(shape, top)
+  }
+}
+
 // Returns every state but `top` and its descendants, without looking at those.
-pub fn outside(shape: Shape, top: Id) -> Set<Id> {
+fn outside(shape: Shape, top: Id) -> Set<Id> {
   require shape.has(top)
   claim every id: Id {
     result.has(id) == (shape.has(id) and not shape.is_within(id, top))
@@ -21,12 +52,6 @@ pub fn outside(shape: Shape, top: Id) -> Set<Id> {
   }
 
   if top == shape.root { Set() } else { branch_except(shape, shape.root, top) }
-}
-
-// Whether so few states were made since `top` that its branch has to be the smaller part of the
-// tree. It looks at no states.
-pub fn is_surely_small(shape: Shape, top: Id) -> Bool {
-  top.number > shape.next_number - shape.nodes.size / 2
 }
 
 // Returns every state that's neither one of the tips nor an ancestor of one.
@@ -128,6 +153,16 @@ fn branch_except(shape: Shape, top: Id, spared: Id?) -> Set<Id> {
   }
 
   found
+}
+
+// Whether these are the states outside the branch that begins at `top`.
+pub spec fn Outside.surrounds(self, shape: Shape, top: Id) -> Bool {
+  match self {
+    :listed(ids) => every id: Id {
+      ids.has(id) == (shape.has(id) and not shape.is_within(id, top))
+    }
+    :all_but(kept) => every id: Id { kept.has(id) == shape.is_within(id, top) }
+  }
 }
 
 pub spec fn leads_to_any(shape: Shape, id: Id, tips: [Id]) -> Bool {

@@ -23,6 +23,25 @@ pub fn ids_in<T: Owned>(states: SortedMap<Id, T>) -> List<Id> {
   states.keys()
 }
 
+// Whether more survivors are older than this one than newer. `next_number` is the next id's.
+pub fn is_recent<T: Owned>(states: SortedMap<Id, T>, id: Id, next_number: Int) -> Bool {
+  proved require states.is_valid() and next_number >= 0
+
+  // If few ids were given out since this one, that settles it with no counting. In a history that
+  // has no gaps in its ids, it does so for the newer half.
+  if id.number > next_number - states.size / 2 { return true }
+
+  // But pruned states used up ids too, and can make the newest survivor look old. So count in from
+  // both ends, which takes a step for each state on the shorter side.
+  var newest_first = states.iter().descending()
+  for oldest in states.iter() {
+    if oldest.key == id { return false }
+    if newest_first.next()?.key == id { return true }
+  }
+
+  false
+}
+
 // Removes these states from the map, and returns them.
 pub fn take_states<T: Owned>(edit states: SortedMap<Id, T>, ids: [Id]) -> List<Pruned<T>> {
   proved require states.is_valid() and is_ascending(ids)
