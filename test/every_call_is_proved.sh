@@ -3,7 +3,7 @@
 # `make_call` on. This fails if a public one is missing there.
 set -eu
 
-calls=$(sed -n 's/^pub fn UndoTree\.\([a-z_0-9]*\).*/\1/p' undotree.stet)
+calls=$(sed -n 's/^pub fn UndoTree\.\([a-z_0-9]*\).*/\1/p' undotree.stet tree/*.stet)
 made=$(sed -n '/^fn make_call(/,$p' proved.stet)
 test -n "$calls"
 
