@@ -112,6 +112,14 @@ pub fn UndoTree.size(self) -> Size {
   @states.size
 }
 
+// Returns every state's id, oldest first.
+pub fn UndoTree.ids(self) -> List<Id> {
+  claim every id: Id { result.has(id) == @has(id) }
+  claim is_ascending(result)
+
+  storage.ids_in(@states)
+}
+
 // Returns the oldest state, from which all the others descend.
 pub fn UndoTree.root(self) -> Id {
   claim @has(result) and every id: Id {
@@ -119,6 +127,15 @@ pub fn UndoTree.root(self) -> Id {
   }
 
   @shape.root
+}
+
+// Returns the most recently made state that survives.
+pub fn UndoTree.newest(self) -> Id {
+  claim @has(result) and every id: Id {
+    if @has(id) { id <= result }
+  }
+
+  @states.last()?.key else panic("a tree is never empty")
 }
 
 // Returns the state that this one was made from, or none for the root or an unknown id.
@@ -240,23 +257,6 @@ pub fn UndoTree.redo_path(self) -> List<Id> {
   path
 }
 
-// Returns every state's id, oldest first.
-pub fn UndoTree.ids(self) -> List<Id> {
-  claim every id: Id { result.has(id) == @has(id) }
-  claim is_ascending(result)
-
-  storage.ids_in(@states)
-}
-
-// Returns the most recently made state that survives.
-pub fn UndoTree.newest(self) -> Id {
-  claim @has(result) and every id: Id {
-    if @has(id) { id <= result }
-  }
-
-  @states.last()?.key else panic("a tree is never empty")
-}
-
 // Moves to the newest state that's older than the current one, on whichever branch it is. At the
 // oldest state, it returns false and changes nothing.
 pub fn UndoTree.earlier(edit self) -> ignorable Bool {
@@ -311,6 +311,32 @@ pub fn UndoTree.go_to(edit self, id: Id) fails UnknownId {
 
   @check_known(id)
   @move_to(id)
+}
+
+fn UndoTree.move_to(edit self, id: Id) {
+  proved require @has(id)
+  claim @current == id and @has_same_history(old self)
+
+  up = routes.between(@shape, @current, id).up
+  for done, branch in up {
+    invariant @shape.has_same_links(old @shape) and @shape.visits >= old @shape.visits
+    invariant every top: Id {
+      if up[..done].has(top) {
+        @shape.last_visit(top) > old @shape.visits
+      } else {
+        @shape.last_visit(top) == (old @shape).last_visit(top)
+      }
+    }
+
+    @shape.leave(branch)
+  }
+
+  @current = id
+  proof @has_moved_in_order(old self)
+}
+
+fn UndoTree.check_known(self, id: Id) fails UnknownId {
+  if not @has(id) { fail UnknownId { id } }
 }
 
 // Gives the current state a name, which protects it from pruning. If the name was in use, it moves
@@ -650,30 +676,4 @@ pub fn UndoTree.restore<T: Owned, E>(bytes: [u8], from_bytes: fn([u8]) -> T fail
 
   marks = Map.of(saved.bookmarks, mark => (mark.name, mark.id))
   UndoTree { states, shape: links, marks, current: saved.current }
-}
-
-fn UndoTree.move_to(edit self, id: Id) {
-  proved require @has(id)
-  claim @current == id and @has_same_history(old self)
-
-  up = routes.between(@shape, @current, id).up
-  for done, branch in up {
-    invariant @shape.has_same_links(old @shape) and @shape.visits >= old @shape.visits
-    invariant every top: Id {
-      if up[..done].has(top) {
-        @shape.last_visit(top) > old @shape.visits
-      } else {
-        @shape.last_visit(top) == (old @shape).last_visit(top)
-      }
-    }
-
-    @shape.leave(branch)
-  }
-
-  @current = id
-  proof @has_moved_in_order(old self)
-}
-
-fn UndoTree.check_known(self, id: Id) fails UnknownId {
-  if not @has(id) { fail UnknownId { id } }
 }
