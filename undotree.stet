@@ -14,6 +14,7 @@ must terminate
 import sorted { SortedMap }
 import ./tree/bookmarks
 import ./tree/counting
+import ./tree/drawing
 import ./tree/format { Save, SavedState }
 import ./tree/layout
 import ./tree/protection
@@ -546,7 +547,7 @@ pub fn UndoTree.draw<T: Owned, E>(self, label: fn(T) -> Text fails E) -> Text fa
   var lines = List<Text>()
   for row in @rows() {
     state = @get(row.id) else panic("every row has a state")
-    lines.push(layout.line(row, label(state), row.id == @current))
+    lines.push(drawing.line(row, label(state), row.id == @current))
   }
 
   lines.join("\n")
