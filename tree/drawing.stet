@@ -24,12 +24,8 @@ pub fn line(row: Row, label: Str, is_current: Bool) -> Text {
   text.add("{if is_current { "●" } else { "○" }} {row.id}")
   prove not text.has_controls()
   if not label.is_empty() { text.add(" {label}") }
-  for name in row.bookmarks {
-    invariant label.has_controls() or not text.has_controls()
 
-    text.add(" [{blank_controls(name)}]")
-  }
-
+  // A label only loses its line breaks, so that the caller can color it.
   for line_break in line_breaks {
     invariant label.has_controls() or not text.has_controls()
 
@@ -37,16 +33,24 @@ pub fn line(row: Row, label: Str, is_current: Bool) -> Text {
     text = text.replace(line_break, " ")
   }
 
+  for name in row.bookmarks {
+    invariant label.has_controls() or not text.has_controls()
+
+    text.add(" [{clean_name(name)}]")
+  }
+
   text
 }
 
-// Turns each control character into a space, since a name may come from someone else's save.
-fn blank_controls(name: Str) -> Text {
+// A name may come from someone else's save, so each control character becomes a space. So do the
+// only two line breaks that aren't controls, U+2028 and U+2029.
+fn clean_name(name: Str) -> Text {
   claim not result.has_controls()
 
   var text = ""
   for char in name.chars {
-    text.push_char(if char is '\u{0}'..='\u{1f}' | '\u{7f}'..='\u{9f}' { ' ' } else { char })
+    is_blanked = char is '\u{0}'..='\u{1f}' | '\u{7f}'..='\u{9f}' | '\u{2028}' | '\u{2029}'
+    text.push_char(if is_blanked { ' ' } else { char })
   }
 
   text
