@@ -563,8 +563,11 @@ pub fn UndoTree.save<T: Owned, E>(self, to_bytes: fn(T) -> List<u8> fails E) -> 
     }
   }
 
-  // Whatever mentions `to_bytes` is only about conversions that have no effects.
+  // This is only proved for the conversions that proved.stet and the scripts pass. None of those
+  // can fail, so it says nothing yet about one that does. tests/saving.tests tries that.
   claim if fails SaveFailed(failure) { @get(failure.id) is some(state) and to_bytes(state) fails }
+
+  // Whatever mentions `to_bytes` is only about conversions that have no effects.
   claim if succeeds {
     any saved: Save {
       format.is_encoding(result, saved) and every each in saved.states {

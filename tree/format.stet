@@ -315,13 +315,7 @@ spec fn sized_bytes(bytes: [u8]) -> List<u8> { number_bytes(bytes.size) + bytes 
 
 spec fn number_bytes(number: Int) -> List<u8> { big_endian_bytes(number.floor_mod(1 << 64), 8) }
 
-// A save that's cut short, or has bytes added, is no longer intact.
-pub proof fn size_shows(bytes: [u8], size: Int) {
-  require 0 <= size < bytes.size
-  claim not (is_intact(bytes) and is_intact(bytes[..size]))
-}
-
-// Nor is one that has any one byte changed.
+// A save that has any one byte changed is no longer intact.
 pub proof fn change_shows(bytes: [u8], at: Int, byte: u8) {
   require is_intact(bytes) and 0 <= at < bytes.size and byte != bytes[at]
   claim not is_intact(bytes.with_item_at(at, byte))

@@ -79,13 +79,18 @@ pub fn rows(shape: Shape, ids: [Id]) -> List<Row> {
 fn add_children(edit waiting: List<Row>, parent: Row, children: [Id], main: Id) {
   proved require is_ascending(children) and children.has(main)
   claim is_permutation(ids_of(waiting), ids_of(old waiting) + children)
-  claim every row in waiting { (old waiting).has(row) or is_below(row, parent, children) }
+  claim every row in waiting {
+    (old waiting).has(row) or is_child_row(row, parent, children)
+  }
 
   proof counting.comes_once(children, main)
   depth = parent.depth + 1
   waiting.push(Row { id: main, depth, lane: parent.lane, starts_side_branch: false })
   for at, id in reverse children {
-    invariant every row in waiting { (old waiting).has(row) or is_below(row, parent, children) }
+    invariant every row in waiting {
+      (old waiting).has(row) or is_child_row(row, parent, children)
+    }
+
     invariant every other: Id {
       ids_of(waiting).count_of(other)
         == ids_of(old waiting).count_of(other)
@@ -141,7 +146,7 @@ fn branch_sizes(shape: Shape, ids: [Id]) -> Map<Id, Int> {
 spec fn ids_of(rows: [Row]) -> [Id] { rows.map(row => row.id) }
 
 // Whether a row is for one of the children, one level down, in its parent's lane or the next.
-spec fn is_below(row: Row, parent: Row, children: [Id]) -> Bool {
+spec fn is_child_row(row: Row, parent: Row, children: [Id]) -> Bool {
   children.has(row.id)
     and row.depth == parent.depth + 1
     and parent.lane <= row.lane <= parent.lane + 1

@@ -329,6 +329,15 @@ pub proof fn Shape.is_within_root(self, id: Id) {
   if @parent(id) is some(parent) { @is_within_root(parent) }
 }
 
+// What's in a child's branch is in its parent's too.
+pub proof fn Shape.is_within_parent(self, id: Id, child: Id, top: Id) {
+  require @parent(child) == top
+  claim if @is_within(id, child) { @is_within(id, top) }
+  decreases max(id.number, 0)
+
+  if @parent(id) is some(parent) { @is_within_parent(parent, child, top) }
+}
+
 // No state is in the branches of two siblings.
 pub proof fn Shape.siblings_are_apart(self, id: Id, a: Id, b: Id) {
   claim if @parent(a) == @parent(b) and @has(id) and @is_within(id, a) and @is_within(id, b) {

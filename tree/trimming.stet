@@ -268,12 +268,12 @@ proof fn passes_on_root(shape: Shape, before: Set<Id>, after: Set<Id>, root: Id,
   prove every id: Id {
     if shape.has(id) and not after.has(id) { child <= id }
   } by {
-    is_below(shape, after, child, id)
+    survivors_are_within(shape, after, child, id)
   }
 }
 
 // If only `top` has no parent left, every survivor is in its branch.
-proof fn is_below(shape: Shape, doomed: Set<Id>, top: Id, id: Id) {
+proof fn survivors_are_within(shape: Shape, doomed: Set<Id>, top: Id, id: Id) {
   require every each: Id {
     if shape.has(each) and not doomed.has(each) and each != top {
       shape.parent(each) is some(parent) and not doomed.has(parent)
@@ -283,7 +283,7 @@ proof fn is_below(shape: Shape, doomed: Set<Id>, top: Id, id: Id) {
   claim if shape.has(id) and not doomed.has(id) { shape.is_within(id, top) }
   decreases max(id.number, 0)
 
-  if shape.parent(id) is some(parent) { is_below(shape, doomed, top, parent) }
+  if shape.parent(id) is some(parent) { survivors_are_within(shape, doomed, top, parent) }
 }
 
 // If nothing can go, only the current state is left, since a larger tree has two ends.
@@ -346,15 +346,7 @@ proof fn leads_to_current(shape: Shape, doomed: Set<Id>, root: Id, current: Id, 
     counts_children(shape, doomed.keys(), id)
     if shape.nodes[id].children.first_where(each => not doomed.has(each)) is some(child) {
       leads_to_current(shape, doomed, root, current, child)
-      is_within_parent(shape, current, child, id)
+      shape.is_within_parent(current, child, id)
     }
   }
-}
-
-proof fn is_within_parent(shape: Shape, id: Id, child: Id, top: Id) {
-  require shape.parent(child) == top
-  claim if shape.is_within(id, child) { shape.is_within(id, top) }
-  decreases max(id.number, 0)
-
-  if shape.parent(id) is some(parent) { is_within_parent(shape, parent, child, top) }
 }
