@@ -2,12 +2,9 @@
 // and a call that looked at every state for each step wouldn't finish.
 import tasks
 import undotree { Id, Protected, UndoTree }
+import ./helpers { check, grown }
 
 const count = 1_000_000
-
-fn check(holds: Bool, what: Str) {
-  if not holds { panic("it's not so that {what}") }
-}
 
 fn steps_forward(edit tree: UndoTree<Int>) -> Int {
   tree.go_to(tree.root())
@@ -17,8 +14,7 @@ fn steps_forward(edit tree: UndoTree<Int>) -> Int {
 }
 
 fn deep() {
-  var tree = UndoTree<Int>.new(0)
-  for n in 1..=count { tree.record(n) }
+  var tree = grown(:line, count)
   check(tree.undo_path().size == count, "every edit can be undone")
   check(tree.route(tree.root(), tree.current).down.size == count, "the route has every edit")
   check(tree.draw(n => "{n}").lines().size == count + 1, "every state is drawn")

@@ -2,8 +2,10 @@
 import crc
 import tasks
 import undotree { BadSave, Id, UndoTree }
+import ./helpers { Growth, check, grown }
 
 const count = 1_000_000
+const growths: List<Growth> = [:line, :undone_wide_fork, :side_branches, :bookmarked_line]
 
 // Each way takes under a second. The rest is for a slower machine.
 const time_limit = 10s
@@ -12,40 +14,23 @@ const time_limit = 10s
 const memory_per_byte = 16
 const base_memory = 1 << 20
 
-type Growth = line | wide_fork | forking | bookmarked
-
-fn check(holds: Bool, what: Str) {
-  if not holds { panic("it's not so that {what}") }
-}
-
-fn grown(growth: Growth) -> UndoTree<u64> {
-  var tree = UndoTree<u64>.new(0)
-  for n in 1..=count {
-    tree.record(u64(n))
-    if growth is :bookmarked { tree.set_bookmark("plan {n}") }
-    if growth is :wide_fork or (growth is :forking and n % 2 == 0) { tree.undo() }
-  }
-
-  tree
-}
-
-fn save(tree: UndoTree<u64>) -> List<u8> {
+fn save(tree: UndoTree<Int>) -> List<u8> {
   tasks.isolated(
     limits: tasks.Limits { cpu: :total(time_limit) },
-    () => tree.save(state => state.be_bytes()[..]),
+    () => tree.save(state => u64(state).be_bytes()[..]),
   )
 }
 
-fn restore(bytes: [u8]) -> UndoTree<u64> {
+fn restore(bytes: [u8]) -> UndoTree<Int> {
   memory = base_memory + bytes.size * memory_per_byte
   tasks.isolated(
     limits: tasks.Limits { cpu: :total(time_limit), memory },
-    () => UndoTree<u64>.restore(bytes, state => state.be64(0) else panic("it has 8 bytes")),
+    () => UndoTree<Int>.restore(bytes, state => Int(state.be64(0) else panic("it has 8 bytes"))),
   )
 }
 
 fn reopen(growth: Growth) {
-  tree = grown(growth)
+  tree = grown(growth, count)
   start = Clock.monotonic()
   bytes = save(tree)
   saved_at = Clock.monotonic()
@@ -75,7 +60,7 @@ fn mend_checksum(edit bytes: List<u8>) {
 // Ids and visits that differ only in their high bits would crowd a weak hash table, and one that's
 // indexed by them wouldn't fit in memory.
 fn spread_out() {
-  var bytes = save(grown(:wide_fork))
+  var bytes = save(grown(:undone_wide_fork, count))
   for at in [20, 28] { bytes.store_be64(at, 1 << 62) }
   for n in 1..=count {
     at = 52 + n * 40
@@ -88,7 +73,7 @@ fn spread_out() {
 }
 
 fn overstated(stated: u64) {
-  var bytes = save(UndoTree<u64>.new(0))
+  var bytes = save(UndoTree<Int>.new(0))
   bytes.store_be64(44, stated)
   mend_checksum(edit bytes)
   _ = restore(bytes) catch BadSave.damaged { return }
@@ -96,7 +81,7 @@ fn overstated(stated: u64) {
 }
 
 fn main() {
-  for growth in Growth.all { reopen(growth) }
+  for growth in growths { reopen(growth) }
   spread_out()
   for stated in [1 << 24, 1 << 40] { overstated(u64(stated)) }
 }

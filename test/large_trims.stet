@@ -1,39 +1,12 @@
 // Trims a million states in awkward shapes, with a limit on time, and trims after every edit.
-import random
 import tasks
 import undotree { Id, Protected, UndoTree }
+import ./helpers { Growth, check, grown, ids }
 
 const count = 1_000_000
 
 // Each trim takes 1 to 3 seconds. The rest is for a slower machine.
 const time_limit = 15s
-
-type Growth = line | undone_line | wide_fork | forking | scattered
-
-fn check(holds: Bool, what: Str) {
-  if not holds { panic("it's not so that {what}") }
-}
-
-fn ids(first: Int, last: Int) -> List<Id> {
-  List.filled_by(last - first + 1, at => Id { number: first + at })
-}
-
-fn grown(growth: Growth) -> UndoTree<Int> {
-  var tree = UndoTree<Int>.new(0), rng = random.new(1)
-  for n in 1..=count {
-    match growth {
-      :line | :undone_line => {}
-      :wide_fork => tree.go_to(tree.root())
-      :forking => if n % 2 == 0 { tree.undo() }
-      :scattered => tree.go_to(Id { number: rng.below(n) })
-    }
-
-    tree.record(n)
-  }
-
-  if growth is :undone_line { tree.go_to(tree.root()) }
-  tree
-}
 
 fn trimmed(take tree: UndoTree<Int>, limit: Int) -> UndoTree<Int> {
   before = tree.size()
@@ -49,23 +22,28 @@ fn trimmed_in_time(take tree: UndoTree<Int>, limit: Int) -> UndoTree<Int> {
   tasks.isolated(limits: tasks.Limits { cpu: :total(time_limit) }, () => trimmed(tree, limit))
 }
 
-fn trim_a_million(growth: Growth) {
+// Returns the 100 ids that are left.
+fn trim_a_million(growth: Growth) -> List<Id> {
   Console.print("{growth}")
-  tree = grown(growth)
+  tree = grown(growth, count)
   at_once = trimmed_in_time(tree, 100).ids()
   by_halves = trimmed_in_time(trimmed_in_time(tree, count / 2), 100).ids()
   check(at_once == by_halves, "two trims leave what one would")
-  match growth {
-    :line => check(at_once == ids(999_901, count), "the newest states are left")
-    :undone_line => check(at_once == ids(0, 99), "the nearest redos are left")
-    :wide_fork => check(at_once == ids(0, 0) + ids(999_902, count), "the newest children are left")
-    :forking => check(at_once == ids(999_900, 999_900) + ids(999_902, count), "the end is left")
-    :scattered => check(at_once.has(tree.current), "the current state is left")
-  }
+  check(at_once.has(tree.current), "the current state is left")
+  at_once
+}
+
+fn trim_each_shape() {
+  check(trim_a_million(:line) == ids(999_901, count), "the newest states are left")
+  check(trim_a_million(:undone_line) == ids(0, 99), "the nearest redos are left")
+  newest = ids(999_902, count)
+  check(trim_a_million(:wide_fork) == ids(0, 0) + newest, "the newest children are left")
+  check(trim_a_million(:forking) == ids(999_900, 999_900) + newest, "the end is left")
+  _ = trim_a_million(:scattered)
 }
 
 fn refuse_a_million() {
-  var tree = grown(:line)
+  var tree = grown(:line, count)
   for id in tree.ids() { tree.set_bookmark_at("plan {id}", id) }
   _ = tree.trim(100) catch Protected(reason) {
     check(reason == :bookmark("plan #0") and tree.size() == count + 1, "nothing is removed")
@@ -113,7 +91,7 @@ fn held_by_a_bookmark() {
 }
 
 fn main() {
-  for growth in Growth.all { trim_a_million(growth) }
+  trim_each_shape()
   tasks.isolated(limits: tasks.Limits { cpu: :total(time_limit) }, () => refuse_a_million())
   tasks.isolated(limits: tasks.Limits { cpu: :total(time_limit) }, () => many_attempts())
   tasks.isolated(limits: tasks.Limits { cpu: :total(time_limit) }, () => held_by_a_bookmark())

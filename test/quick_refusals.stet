@@ -2,27 +2,12 @@
 // short one. It draws the shapes, and the states that each call is about.
 import random
 import undotree { Id, Protected, UndoTree, UnknownId }
+import ./helpers { Growth, grow }
 
 const short = 3000
 const long = 300_000
 const few_hundred = 500
-
-type Growth = line | wide_fork | forking | scattered
-
-// Records states that all descend from the current one.
-fn grow(edit tree: UndoTree<Int>, growth: Growth, count: Int, edit rng: random.Rng) {
-  var made: List<Id> = [tree.current]
-  for n in 1..=count {
-    match growth {
-      :line => {}
-      :wide_fork => tree.go_to(made[0])
-      :forking => if n % 2 == 0 { tree.undo() }
-      :scattered => tree.go_to(made[rng.below(n)])
-    }
-
-    made.push(tree.record(n))
-  }
-}
+const growths: List<Growth> = [:line, :wide_fork, :forking, :scattered]
 
 // Takes the best of many tries, so that a busy machine makes little difference.
 fn time_to_refuse(expected: Protected, prune: fn() fails UnknownId | Protected) -> Duration {
@@ -44,7 +29,7 @@ fn time_to_refuse(expected: Protected, prune: fn() fails UnknownId | Protected) 
 fn time_to_refuse_trim(growth: Growth, count: Int, seed: Int) -> Duration {
   var tree = UndoTree<Int>.new(0), rng = random.new(seed)
   oldest = 1 + rng.below(few_hundred)
-  grow(edit tree, Growth.all[rng.below(Growth.all.size)], oldest, edit rng)
+  grow(edit tree, growths[rng.below(growths.size)], oldest, edit rng)
   tree.set_bookmark_at("old", Id { number: rng.below(oldest) })
   grow(edit tree, growth, count, edit rng)
   limit = [1, 200, count][seed % 3]
@@ -66,7 +51,7 @@ fn time_to_refuse_prune_outside(growth: Growth, count: Int, seed: Int) -> Durati
   tree.set_bookmark("start")
   grow(edit tree, growth, count, edit past_rng)
   for _ in 0..2 {
-    grow(edit tree, Growth.all[rng.below(Growth.all.size)], few_hundred / 2, edit rng)
+    grow(edit tree, growths[rng.below(growths.size)], few_hundred / 2, edit rng)
     record_and_prune(edit tree, [1, count / 4, count][rng.below(3)])
   }
 
@@ -88,7 +73,7 @@ fn check_no_slower<E>(what: Str, time_with: fn(Int) -> Duration fails E) fails E
 }
 
 fn main() {
-  for at, growth in Growth.all {
+  for at, growth in growths {
     for seed in at * 6..(at + 1) * 6 {
       check_no_slower("trim {growth} {seed}", count => time_to_refuse_trim(growth, count, seed))
       check_no_slower(

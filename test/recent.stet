@@ -2,13 +2,14 @@
 // whether it's carried out or refused. An editor makes such calls after every edit.
 import tasks
 import undotree { Id, Protected, UndoTree }
+import ./helpers { Growth, grown }
 
 // Each check takes well under a second, and would take minutes if every call looked at every state.
 const states = 100_000
 const calls = 50_000
 const time_limit = 10s
+const pasts: List<Growth> = [:line, :side_branches, :undone_wide_fork]
 
-type Past = line | side_branches | wide_fork
 type Mark = on_root | halfway | on_last_side_branch
 
 type Call =
@@ -28,13 +29,8 @@ type Call =
 // A long past that ends in a fork, with the current state on one side and a bookmark on the other.
 data History { tree: UndoTree<Int>, fork: Id, side: Id }
 
-fn history(past: Past, mark: Mark) -> History {
-  var tree = UndoTree<Int>.new(0)
-  for n in 1..states {
-    tree.record(n)
-    if past is :wide_fork or (past is :side_branches and n % 2 == 0) { tree.undo() }
-  }
-
+fn history(past: Growth, mark: Mark) -> History {
+  var tree = grown(past, states - 1)
   fork = tree.record(0)
   side = tree.record(0)
   tree.set_bookmark("side")
@@ -84,7 +80,7 @@ fn expect_refusal(expected: Protected, prune: fn() fails undotree.UnknownId | Pr
   panic("pruning wasn't refused for the right reason")
 }
 
-fn repeat_call(past: Past, mark: Mark, call: Call) {
+fn repeat_call(past: Growth, mark: Mark, call: Call) {
   var long = history(past, mark)
   for _ in 0..calls { make_call(edit long.tree, long.fork, long.side, call) }
 }
@@ -113,7 +109,7 @@ fn refuse_to_forget(take tree: UndoTree<Int>) {
 }
 
 fn main() {
-  for past in Past.all {
+  for past in pasts {
     for mark in Mark.all {
       for call in Call.all {
         Console.print("{past} {mark} {call}")
