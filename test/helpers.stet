@@ -1,9 +1,15 @@
 // What the scripts share. It has no `main`, so it isn't run as one.
 import random
+import tasks
 import undotree { Id, UndoTree }
 
 pub fn check(holds: Bool, what: Str) {
   if not holds { panic("it's not so that {what}") }
+}
+
+// Fails if the work takes more than this much of the processor's time.
+pub fn in_time<E: Copy>(limit: Duration, work: concurrent fn() fails E) fails E | tasks.StopReport {
+  tasks.isolated(limits: tasks.Limits { cpu: :total(limit) }, work)
 }
 
 pub fn ids(first: Int, last: Int) -> List<Id> {

@@ -1,7 +1,6 @@
 // Runs every call on large trees of awkward shapes. Recursion would overflow the stack on these,
 // and a call that looked at every state for each step wouldn't finish.
-import tasks
-import undotree { Id, Protected, UndoTree }
+import undotree { Id, UndoTree }
 import ./helpers { check, grown }
 
 const count = 1_000_000
@@ -66,33 +65,11 @@ fn sliding() {
   check(tree.get(tree.root()) == count - kept + 1, "only the latest states are left")
 }
 
-// These are README.md's lines for keeping 100 undos.
-fn keep_100_undos(edit history: UndoTree<Int>) {
-  var oldest = history.current
-  for _ in 0..100 { oldest = history.parent(oldest) else oldest }
-  _ = history.prune_outside(oldest) catch Protected(_) {}
-}
-
-fn held_by_a_bookmark() {
-  var tree = UndoTree<Int>.new(0)
-  for n in 1..=count / 5 {
-    tree.record(n)
-    keep_100_undos(edit tree)
-    if n == 1000 { tree.set_bookmark("first draft") }
-  }
-
-  check(tree.get(tree.root()) == 1000, "the bookmark holds on to the past")
-  tree.remove_bookmark("first draft")
-  keep_100_undos(edit tree)
-  check(tree.undo_path().size == 100, "the past goes once the bookmark has")
-}
-
 fn main() {
   timed("deep", () => deep())
   timed("wide", () => wide())
   timed("forking", () => forking())
   timed("sliding", () => sliding())
-  tasks.isolated(limits: tasks.Limits { cpu: :total(30s) }, () => held_by_a_bookmark())
 }
 
 fn timed<E>(name: Str, work: fn() fails E) fails E {

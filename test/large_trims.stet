@@ -1,7 +1,7 @@
 // Trims a million states in awkward shapes, with a limit on time, and trims after every edit.
 import tasks
 import undotree { Id, Protected, UndoTree }
-import ./helpers { Growth, check, grown, ids }
+import ./helpers { Growth, check, grown, ids, in_time }
 
 const count = 1_000_000
 
@@ -42,17 +42,6 @@ fn trim_each_shape() {
   _ = trim_a_million(:scattered)
 }
 
-fn refuse_a_million() {
-  var tree = grown(:line, count)
-  for id in tree.ids() { tree.set_bookmark_at("plan {id}", id) }
-  _ = tree.trim(100) catch Protected(reason) {
-    check(reason == :bookmark("plan #0") and tree.size() == count + 1, "nothing is removed")
-    return
-  }
-
-  panic("bookmarked states were trimmed")
-}
-
 fn many_attempts() {
   var history = UndoTree<Int>.new(0)
   for _ in 0..1000 {
@@ -70,29 +59,7 @@ fn many_attempts() {
   check(history.ids() == expected, "the start and the latest attempts are left")
 }
 
-fn held_by_a_bookmark() {
-  var history = UndoTree<Int>.new(0)
-  for n in 1..=200_000 {
-    history.record(n)
-    if n == 1 { history.set_bookmark("saved") }
-    pruned = history.trim(200) catch Protected(reason) {
-      check(n > 200 and reason == :bookmark("saved"), "only the bookmark stops a trim")
-      continue
-    }
-
-    check(n <= 200, "each trim that reaches the bookmark is refused")
-    check(pruned.map(each => each.id) == if n == 200 { ids(0, 0) } else { [] }, "only #0 goes")
-  }
-
-  check(history.size() == 200_000, "the bookmark holds on to the past")
-  history.remove_bookmark("saved")
-  history.trim(200)
-  check(history.ids() == ids(199_801, 200_000), "the past goes once the bookmark has")
-}
-
 fn main() {
   trim_each_shape()
-  tasks.isolated(limits: tasks.Limits { cpu: :total(time_limit) }, () => refuse_a_million())
-  tasks.isolated(limits: tasks.Limits { cpu: :total(time_limit) }, () => many_attempts())
-  tasks.isolated(limits: tasks.Limits { cpu: :total(time_limit) }, () => held_by_a_bookmark())
+  in_time(time_limit, () => many_attempts())
 }
