@@ -23,20 +23,26 @@ pub fn line(row: Row, label: Str, is_current: Bool) -> Text {
   prove not text.has_controls()
   text.add("{if is_current { "●" } else { "○" }} {row.id}")
   prove not text.has_controls()
-  if not label.is_empty() { text.add(" {label}") }
-
-  // A label only loses its line breaks, so that the caller can color it.
-  for line_break in line_breaks {
-    invariant label.has_controls() or not text.has_controls()
-
-    proof replacing_adds_no_controls(text, line_break)
-    text = text.replace(line_break, " ")
-  }
-
+  if not label.is_empty() { text.add(" {clean_label(label)}") }
   for name in row.bookmarks {
     invariant label.has_controls() or not text.has_controls()
 
     text.add(" [{clean_name(name)}]")
+  }
+
+  text
+}
+
+// A label only loses its line breaks, so that the caller can color it.
+fn clean_label(label: Str) -> Text {
+  claim label.has_controls() or not result.has_controls()
+
+  var text: Text = label
+  for line_break in line_breaks {
+    invariant label.has_controls() or not text.has_controls()
+
+    proof replacing_adds_no_controls(text, line_break)
+    if text.contains(line_break) { text = text.replace(line_break, " ") }
   }
 
   text
