@@ -242,6 +242,7 @@ pub fn UndoTree.undo_path(self) -> List<Id> {
 
 // Returns the states that repeated redos would reach, nearest first.
 pub fn UndoTree.redo_path(self) -> List<Id> {
+  // This follows from the next claim, but only by induction. `prune_abandoned`'s proof needs it.
   claim every id in result { @has(id) }
   claim result == @redos_from(@current)
   claim terminates
