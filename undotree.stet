@@ -461,6 +461,10 @@ pub fn UndoTree.prune_abandoned(edit self) -> ignorable List<Pruned<T>> {
 
   tips = @redo_path() + @marks.values() + [@current, @newest()]
   doomed = selections.off_the_way_to(@shape, tips)
+
+  // Without these steps the proof is slow, and a user's release has to find it again.
+  prove every id: Id { tips.has(id) == @is_in_use(id) }
+  prove every tip in tips { @is_within(tip, tip) and not doomed.has(tip) }
   proof @shape.is_within_root(@current)
   @remove(doomed, @shape.root)
 }

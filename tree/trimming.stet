@@ -40,10 +40,18 @@ pub fn plan<T: Owned>(
   oldest_marked = marks.values().min()
   var trim = Trim.new(shape), checked_at = 0
   for done, entry in states.iter() {
+    // The next invariant implies this one, but is slow to prove without it.
+    invariant done + _rest.entries().size == ids.size
     invariant _rest.entries().map(each => each.key) == ids[done..]
     invariant trim.is_in_turn(shape, current) and trim.doomed.size < count
     invariant every id: Id {
       if trim.can_take(shape, current, id) { done == 0 or id > ids[done - 1] }
+    }
+
+    // Without these steps the proof is slow, and a user's release has to find it again.
+    prove entry.key == ids[done]
+    prove every id in ids {
+      if done == 0 or id > ids[done - 1] { id >= entry.key }
     }
 
     trim.take_up_to(shape, current, entry.key, count)
