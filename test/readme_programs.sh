@@ -1,5 +1,5 @@
 #!/bin/sh
-# Builds README.md's program that saves to disk, and runs it as a user would.
+# Builds README.md's two programs, and runs them as a user would.
 set -eu
 
 package=$(pwd)
@@ -11,6 +11,17 @@ cd "$project"
 mkdir tree example
 cp "$package/package.stet" "$package/undotree.stet" .
 cp "$package"/tree/*.stet tree
+
+# Prints README.md's first block of code in this language.
+first_block() { sed -n "/^\`\`\`$1\$/,\$p" "$package/README.md" | sed '1d; /^```$/,$d'; }
+
+# The first program prints just what's shown below it.
+first_block stet | sed 's|you/undotree|undotree|' > example/main.stet
+stet build example/main.stet -o main
+./main > printed
+first_block text | diff - printed
+
+# The rest is about the program that saves to disk.
 sed -n '/^import io$/,/^```$/p' "$package/README.md" | sed '$d; s|you/undotree|undotree|' > example/main.stet
 stet build example/main.stet -o main
 
