@@ -39,8 +39,6 @@ fn clean_label(label: Str) -> Text {
 
   var text: Text = label
   for line_break in line_breaks {
-    invariant label.has_controls() or not text.has_controls()
-
     proof replacing_adds_no_controls(text, line_break)
     if text.contains(line_break) { text = text.replace(line_break, " ") }
   }

@@ -36,12 +36,9 @@ pub fn check_turns(marks: Map<Text, Id>, doomed: Set<Id>) fails Protected {
   claim if fails Protected.bookmark(name) { is_first_bookmark(marks, name, doomed.keys()) }
 
   turn = marks.filter_map((_, id) => doomed.position(id)).min() else return
-  spec first = doomed.keys()[turn]
   prove every _, id in marks { not doomed.keys()[..turn].has(id) }
   name = first_name(marks, id => doomed.position(id) == turn)
     else panic("that turn came from a bookmark")
-  prove every other, id in marks { id != first or name <= other }
-  prove marks.get(name) == first
   fail Protected.bookmark(name)
 }
 

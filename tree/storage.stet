@@ -13,9 +13,10 @@ pub fn ids_in<T: Owned>(states: SortedMap<Id, T>) -> List<Id> {
   proved require states.is_valid()
   claim is_ascending(result) and every id: Id { result.has(id) == states.has(id) }
 
-  // Without these steps the proof is slow, and is lost for some types of state.
   proof states.is_ascending_when_valid()
   spec entries = states.entries()
+
+  // Without this step the proof is slow, and is lost for some types of state.
   prove every j in 0..entries.size {
     every i in 0..j { entries[i].key < entries[j].key }
   }
