@@ -26,11 +26,12 @@ pub fn ids_in<T: Owned>(states: SortedMap<Id, T>) -> List<Id> {
 
 // Whether more survivors are older than this one than newer. `next_number` is the next id's.
 pub fn is_recent<T: Owned>(states: SortedMap<Id, T>, id: Id, next_number: Int) -> Bool {
-  proved require states.is_valid() and next_number >= 0
+  proved require states.is_valid()
 
   // If few ids were given out since this one, that settles it with no counting. In a history that
   // has no gaps in its ids, it does so for the newer half.
-  if id.number > next_number - states.size / 2 { return true }
+  ids_since = i128(next_number) - id.number
+  if ids_since < states.size / 2 { return true }
 
   // But pruned states used up ids too, and can make the newest survivor look old. So count in from
   // both ends, which takes a step for each state on the shorter side.
